@@ -1,0 +1,23 @@
+fn guests_for(seed: u32) -> [Guest; guest_count] {
+  var rng = random.new(seed)
+  invite(edit rng)
+}
+
+test "no two guests share a name or a description" (seed: u32) {
+  guests = guests_for(seed)
+  expect Set.of(guests.map(guest => guest.name)).size == guest_count
+  expect Set.of(guests.map(guest => guest.description)).size == guest_count
+}
+
+test "a guest is introduced once, and then goes by name" {
+  var guests = guests_for(1)
+  guests[0] = Guest { name: "Ines", pronouns: :she, description: "your aunt" }
+  guests[3] = Guest { name: "Gus", pronouns: :he, description: "a vet" }
+  var company = Company.new(guests)
+  expect company.mention(3) == "Gus, a vet,"
+  expect company.mention(3) == "Gus"
+  expect not company.has_met(0)
+  expect company.mention(0) == "Ines, your aunt,"
+  expect company.mention(3) == "Gus"
+  expect company.pronouns(0).subject == "she"
+}
