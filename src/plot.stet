@@ -1,0 +1,42 @@
+// A plot is one strand of an evening: a secret, and two scenes that are puzzling without it. The
+// reader may come to the three in any order, so each has to stand alone.
+//
+// A script never says when it happened, or that something happened again. The narrator adds those
+// words, from the timeline. The opening sentences of an action have both tenses, and the rest are
+// in the simple past, as a flashback's usually are.
+import ./clock { Course }
+import ./script { Script }
+
+pub data Beat {
+  dish: Text,
+  course: Course,
+  at_sink: Script,  // the dish as it looks now
+  action: Script,   // what it remembers, worded to follow a lead-in such as "Ten minutes later,"
+}
+
+pub data Clue {
+  beat: Beat,
+  question: Script,     // follows this scene if the secret is unknown
+  recognition: Script,  // follows this scene if the secret is known
+  answer: Script,       // follows the secret's scene, if this one has been told
+}
+
+pub data Plot {
+  details: List<Text>,  // each evening picks one for <detail>
+  secret: Beat,
+  clues: [Clue; 2],
+  omen: Script,        // follows the secret if neither clue has been told
+  theory: Script,      // a wrong guess, made from both clues without the secret
+  retraction: Script,  // takes that guess back
+  afterword: Script,   // ends the story, if this is the last plot to be finished
+}
+
+pub type Part = secret | first_clue | second_clue
+
+pub fn Plot.beat(self, part: Part) -> read Beat {
+  match part {
+    :secret => @secret
+    :first_clue => @clues[0].beat
+    :second_clue => @clues[1].beat
+  }
+}
