@@ -1,0 +1,147 @@
+// The things that run through an evening, and so earn an "again" or a "still": each guest's habit,
+// and the weather and the neighbors. `told` is always the ticks of the scenes that have been told.
+import random
+import ./clock { Tick, tick_count }
+import ./script { Script }
+
+// Something that a guest does for a moment, at these ticks.
+pub data Habit { gesture: Script, ticks: List<Tick> }
+
+pub const gestures: List<Script> = [
+  "wound <A.his> watch",
+  "polished <A.his> glasses",
+  "tugged <A.his> left ear",
+  "cracked one knuckle",
+  "pushed up <A.his> sleeves",
+  "hummed two bars of a hymn",
+  "smoothed an eyebrow",
+  "twisted a shirt button",
+]
+
+pub type Repetition = unremarked | again | not_for_the_last_time
+
+pub fn Habit.repetition(self, told: [Tick], now: Tick) -> Repetition {
+  // It's "again" exactly when the reader has seen it done at an earlier time.
+  claim (result == :again) == any tick in @ticks { tick < now and told.has(tick) }
+  claim if result == :not_for_the_last_time {
+    any tick in @ticks { tick > now and told.has(tick) }
+  }
+
+  seen = told.filter(tick => @ticks.has(tick))
+  if seen.any(tick => tick < now) {
+    :again
+  } else if seen.any(tick => tick > now) {
+    :not_for_the_last_time
+  } else {
+    :unremarked
+  }
+}
+
+pub table Repetition.suffix(self) -> Str {
+  :unremarked            => ""
+  :again                 => " again"
+  :not_for_the_last_time => ", not for the last time,"
+}
+
+// `first` is for a reader who hasn't heard of it. The other columns fit together in `sentence`.
+pub table Kind | is_weather: Bool | first: Str | subject: Str | doing: Str | begun: Str
+    | ended: Str {
+  rain  | true  | "Outside, it was raining."                     | "The rain"           | "coming down"    | "begun"           | "stopped"
+  snow  | true  | "Outside, it was snowing."                     | "The snow"           | "falling"        | "begun"           | "stopped"
+  wind  | true  | "A wind was leaning on the windows."           | "The wind"           | "at the windows" | "risen"           | "dropped"
+  piano | false | "Upstairs, somebody was practicing the piano." | "The piano upstairs" | "going"          | "started"         | "stopped"
+  dog   | false | "Next door, a dog was barking."                | "The dog next door"  | "barking"        | "started barking" | "gone quiet"
+  alarm | false | "Down the street, a car alarm was going off."  | "The car alarm"      | "wailing"        | "gone off"        | "given up"
+}
+
+// Something that goes on in spells. The scenes at the `noticed` ticks show whether it's going on.
+pub data Backdrop { kind: Kind, is_on: [Bool; tick_count], noticed: List<Tick> }
+
+// Returns whether a backdrop is on at each tick. Its spells are longer than the lulls between them.
+pub fn spells(edit rng: random.Rng) -> [Bool; tick_count] {
+  var is_on = [false; tick_count], tick = if rng.chance(0.6) { 0 } else { rng.between(2, 6) }
+  while tick < tick_count {
+    end = min(tick + rng.between(6, 13), tick_count)
+    for each_tick in tick..end { is_on[each_tick] = true }
+    tick = end + rng.between(2, 5)
+  }
+
+  is_on
+}
+
+pub type Continuity = first | still | again | already | not_for_the_last_time | over | not_yet
+
+// Returns how to put the backdrop's state at `now`, or none if it's off and the reader has no
+// reason to wonder about it.
+pub fn Backdrop.continuity(self, told: [Tick], now: Tick) -> Continuity? {
+  // It's said to be going on exactly when it is.
+  claim @is_on[now]
+    == (result is some(:first | :still | :again | :already | :not_for_the_last_time))
+
+  // "Still" and "already" join this scene to one that was told, with no lull in between.
+  claim if result == :still {
+    any then in told {
+      then < now and @noticed.has(then) and every t in then..=now { @is_on[t] }
+    }
+  }
+
+  claim if result == :already {
+    any then in told {
+      then > now and @noticed.has(then) and every t in now..=then { @is_on[t] }
+    }
+  }
+
+  // "Again" needs a lull since a scene that was told, and "not for the last time" one to come.
+  claim if result == :again {
+    any then in told {
+      then < now and @shows_on(then) and any t in then..=now { not @is_on[t] }
+    }
+  }
+
+  claim if result == :not_for_the_last_time {
+    any then in told {
+      then > now and @shows_on(then) and any t in now..=then { not @is_on[t] }
+    }
+  }
+
+  claim if result == :over {
+    any then in told { then < now and @shows_on(then) }
+  }
+
+  claim if result == :not_yet {
+    (every t in 0..=now { not @is_on[t] }) and any then in told { then > now and @shows_on(then) }
+  }
+
+  // It's only news once.
+  claim if result == :first {
+    every then in told { then == now or not @shows_on(then) }
+  }
+
+  before = told.filter(then => then < now and @shows_on(then))
+  after = told.filter(then => then > now and @shows_on(then))
+  if not @is_on[now] {
+    if not before.is_empty() { return :over }
+    if not after.is_empty() and not @is_on[..now].has(true) { return :not_yet }
+    return none
+  }
+
+  if before.any(then => not @is_on[then..now].has(false)) { return :still }
+  if not before.is_empty() { return :again }
+  if after.any(then => not @is_on[now..then].has(false)) { return :already }
+  if not after.is_empty() { return :not_for_the_last_time }
+  :first
+}
+
+fn Backdrop.shows_on(self, tick: Tick) -> Bool { @noticed.has(tick) and @is_on[tick] }
+
+pub fn Kind.sentence(self, continuity: Continuity) -> Text {
+  match continuity {
+    :first => @first
+    :still => "{@subject} was still {@doing}."
+    :again => "{@subject} was {@doing} again."
+    :already => "{@subject} was already {@doing}."
+    :not_for_the_last_time => "{@subject} was {@doing}, not for the last time."
+    :over => "{@subject} had {@ended}."
+    :not_yet => "{@subject} had not yet {@begun}."
+  }
+}
