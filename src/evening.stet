@@ -1,0 +1,106 @@
+// What happened at the party. An evening is settled by its number, before any dish is washed.
+import arrays
+import random
+import ./clock { Course, Tick, ticks_per_course }
+import ./guests { Guest, guest_count }
+import ./motifs { Backdrop, Habit }
+import ./plot { Beat, Part, Plot }
+import ./themes { Theme }
+
+pub const dish_count = 12
+
+// A position in the sink.
+pub type Dish = Int where 0 <= it < dish_count
+
+pub data Scene { theme: Theme, part: Part, tick: Tick }
+pub data Menu { soup: Text, roast: Text, dessert: Text }
+pub data Strand { plot: Plot, detail: Text }
+
+pub type Evening {
+  pub readonly guests: [Guest; guest_count],
+  pub readonly menu: Menu,
+  strands: [Strand; 4],                       // by theme
+  pub readonly sink: [Scene; dish_count],     // shuffled, so that it says nothing of the timeline
+  pub readonly habits: [Habit; guest_count],  // by seat
+  pub readonly backdrops: [Backdrop; 2],
+}
+
+const soups: List<Text> = ["leek soup", "onion soup", "borscht", "pumpkin soup", "minestrone"]
+const roasts: List<Text> = ["lamb", "chicken", "duck", "ham"]
+const desserts: List<Text> = ["trifle", "chocolate mousse", "rice pudding", "tiramisu"]
+
+pub fn Evening.new(number: Int) -> Evening {
+  var rng = random.new(number)
+  invited = guests.invite(edit rng)
+  menu = Menu {
+    soup: pick(edit rng, soups),
+    roast: pick(edit rng, roasts),
+    dessert: pick(edit rng, desserts),
+  }
+
+  strands: [Strand; 4] = arrays.filled_by(index => {
+    plot = pick(edit rng, Theme.all[index].plots())
+    Strand { detail: pick(edit rng, plot.details), plot }
+  })
+
+  var scenes = schedule(edit rng, strands)
+  rng.shuffle(edit scenes)
+  Evening {
+    guests: invited,
+    menu,
+    habits: deal_habits(edit rng, scenes_with("<habit>", scenes, strands)),
+    backdrops: deal_backdrops(edit rng, scenes_with("<backdrop>", scenes, strands)),
+    sink: arrays.filled_by(dish => scenes[dish]),
+    strands,
+  }
+}
+
+pub fn Evening.strand(self, theme: Theme) -> read Strand { @strands[Int(theme)] }
+
+pub fn Evening.beat(self, dish: Dish) -> read Beat {
+  @strand(@sink[dish].theme).plot.beat(@sink[dish].part)
+}
+
+fn pick<T: Copy>(edit rng: random.Rng, choices: [T]) -> T { choices[rng.below(choices.size)] }
+
+// Each course has a tick for each plot, so no two scenes are at the same time.
+fn schedule(edit rng: random.Rng, strands: [Strand]) -> List<Scene> {
+  var scenes = List<Scene>()
+  for course in Course.all {
+    var turns = Theme.all
+    rng.shuffle(edit turns)
+    for turn, theme in turns {
+      for part in Part.all {
+        if strands[Int(theme)].plot.beat(part).course == course {
+          scenes.push(Scene { theme, part, tick: Int(course) * ticks_per_course + turn })
+        }
+      }
+    }
+  }
+
+  scenes
+}
+
+fn scenes_with(mark: Str, scenes: [Scene], strands: [Strand]) -> List<Scene> {
+  scenes.filter(scene => strands[Int(scene.theme)].plot.beat(scene.part).action.contains(mark))
+}
+
+fn deal_habits(edit rng: random.Rng, scenes: [Scene]) -> [Habit; guest_count] {
+  gestures = rng.sample(motifs.gestures, guest_count)
+  arrays.filled_by(seat => Habit {
+    gesture: gestures[seat],
+    ticks: scenes.filter(scene => scene.theme.a == seat).map(scene => scene.tick),
+  })
+}
+
+// Half of the scenes notice the weather, and the rest notice the neighbors.
+fn deal_backdrops(edit rng: random.Rng, scenes: [Scene]) -> [Backdrop; 2] {
+  ticks = scenes.map(scene => scene.tick)
+  half = ticks.size / 2
+  weather = pick(edit rng, motifs.Kind.all.filter(kind => kind.is_weather))
+  noise = pick(edit rng, motifs.Kind.all.filter(kind => not kind.is_weather))
+  [
+    Backdrop { kind: weather, is_on: motifs.spells(edit rng), noticed: ticks[..half] },
+    Backdrop { kind: noise, is_on: motifs.spells(edit rng), noticed: ticks[half..] },
+  ]
+}

@@ -1,0 +1,36 @@
+test "a number always gives the same evening" (number: Int) {
+  expect Evening(number) == Evening(number)
+}
+
+test "the sink has each part of each plot once, each at its own time in its course" (number: Int) {
+  evening = Evening(number)
+  expect Set.of(evening.sink.map(scene => (scene.theme, scene.part))).size == dish_count
+  expect Set.of(evening.sink.map(scene => scene.tick)).size == dish_count
+  for dish, scene in evening.sink {
+    expect clock.course_at(scene.tick) == evening.beat(dish).course
+  }
+}
+
+test "habits and backdrops are on the timeline just where a scene shows them" (number: Int) {
+  evening = Evening(number)
+  for dish, scene in evening.sink {
+    action = evening.beat(dish).action
+    for seat, habit in evening.habits {
+      expect habit.ticks.has(scene.tick) == (action.contains("<habit>") and seat == scene.theme.a)
+    }
+
+    noticed = evening.backdrops.count(backdrop => backdrop.noticed.has(scene.tick))
+    expect noticed == action.count("<backdrop>")
+  }
+}
+
+test "every sink has a cracked glass and an untouched plate" (number: Int) {
+  evening = Evening(number)
+  dishes = List.filled_by(dish_count, dish => evening.beat(dish).dish)
+  expect dishes.has("cracked glass") and dishes.has("untouched plate")
+}
+
+test "the first dish in the sink may be from any time in the evening" {
+  courses = Set.of(List.filled_by(100, number => Evening(number).beat(0).course))
+  expect courses.size >= 5
+}
