@@ -1,0 +1,99 @@
+// Tells each dish's scene in words that suit what the reader has been told so far.
+import ./clock { Tick }
+import ./evening { Dish, Evening, Scene }
+import ./guests { Company }
+import ./script { Piece, Pronoun, Script, Wording }
+
+// The paragraphs that one dish adds to the story.
+pub data Passage { at_sink: Text, scene: Text }
+
+pub type Narrator {
+  pub readonly evening: Evening,
+  pub readonly washed: List<Dish> = [],  // in the order of washing
+  company: Company,
+}
+  // No scene is told twice.
+  claim every dish in @washed { @washed.count(other => other == dish) == 1 }
+
+pub fn Narrator.new(take evening: Evening) -> Narrator {
+  claim result.washed == [] and identical(result.evening, old evening)
+
+  Narrator { company: Company(evening.guests), evening }
+}
+
+// Tells the dish's scene, or returns none if it has been told.
+pub fn Narrator.wash(edit self, dish: Dish) -> Passage? {
+  claim (result is none) == (old @washed).has(dish)
+  claim @washed == if result is none { old @washed } else { old @washed + [dish] }
+
+  // Telling the story doesn't change what happened.
+  claim identical(@evening, old @evening)
+
+  if @washed.has(dish) { return none }
+  told = @washed.map(other => @evening.sink[other])
+  passage = tell(edit @company, @evening, told, dish)
+  @washed.push(dish)
+  passage
+}
+
+// Where the story stands as a paragraph is written.
+type Viewpoint { evening: read Evening, scene: Scene, told: List<Tick>, wording: Wording }
+
+fn tell(edit company: Company, evening: Evening, told: [Scene], dish: Dish) -> Passage {
+  scene = evening.sink[dish]
+  beat = evening.beat(dish)
+  ticks = told.map(other => other.tick)
+  wording = Wording { steps_back: clock.step(ticks.last(), scene.tick) is :earlier(_) }
+  view = Viewpoint { evening, scene, told: ticks, wording }
+  Passage {
+    at_sink: write(edit company, view, beat.at_sink),
+    scene: write(edit company, view, "{clock.lead_in(ticks.last(), scene.tick)} {beat.action}"),
+  }
+}
+
+fn write(edit company: Company, view: Viewpoint, text: Script) -> Text {
+  var paragraph = ""
+  for piece in script.pieces_of(text, view.wording) {
+    paragraph.add(fill(edit company, view, piece))
+  }
+
+  // An introduction or an aside ends with a comma, which gives way to the script's own punctuation.
+  paragraph.words().list().join(" ").replace(",,", ",").replace(",.", ".")
+}
+
+fn fill(edit company: Company, view: Viewpoint, piece: Piece) -> Text {
+  theme = view.scene.theme
+  match piece {
+    :words(text) => text
+    :name(role) => company.mention(theme.seat(role))
+    :pronoun(role, pronoun) => inflect(company.pronouns(theme.seat(role)), pronoun)
+    :habit => {
+      habit = view.evening.habits[theme.a]
+      write(edit company, view, habit.gesture)
+        + habit.repetition(view.told, view.scene.tick).suffix()
+    }
+    :backdrop => backdrop_sentence(view)
+    :detail => view.evening.strand(theme).detail
+    :soup => view.evening.menu.soup
+    :roast => view.evening.menu.roast
+    :dessert => view.evening.menu.dessert
+  }
+}
+
+fn inflect(pronouns: guests.Pronouns, pronoun: Pronoun) -> Text {
+  match pronoun {
+    :subject => pronouns.subject
+    :capital_subject => pronouns.subject[..1].upper_ascii() + pronouns.subject[1..]
+    :object => pronouns.object
+    :possessive => pronouns.possessive
+  }
+}
+
+// This is empty if there's nothing to remark on.
+fn backdrop_sentence(view: Viewpoint) -> Text {
+  now = view.scene.tick
+  backdrop = view.evening.backdrops.first_where(each => each.noticed.has(now))
+    else panic("a scene with a <backdrop> is dealt one")
+  continuity = backdrop.continuity(view.told, now) else return ""
+  backdrop.kind.sentence(continuity)
+}

@@ -1,0 +1,157 @@
+// These tests read the finished prose, as a reader would, and hold it against the evening.
+import random
+import ./evening { dish_count }
+import ./motifs
+
+const names: List<Text> = [
+  "Ines", "Marguerite", "Priya", "Odile", "Hana", "Winifred", "Zadie", "Noor",
+  "Tobias", "Anselm", "Kwame", "Lorcan", "Dmitri", "Felix", "Ravi", "Gus",
+]
+
+fn shuffled(seed: Int) -> List<Dish> {
+  var order: List<Dish> = List.filled_by(dish_count, dish => dish), rng = random.new(seed)
+  rng.shuffle(edit order)
+  order
+}
+
+fn passages(evening: Evening, order: [Dish]) -> List<Passage> {
+  var narrator = Narrator(evening), told = List<Passage>()
+  for dish in order {
+    told.push(narrator.wash(dish) else panic("the dishes are all different"))
+  }
+
+  told
+}
+
+fn Passage.whole(self) -> Text { "{@at_sink} {@scene}" }
+
+// The runs of a script that are outside all of its marks.
+fn fixed_runs(text: Str) -> List<Text> {
+  var runs: List<Text> = [""], depth = 0
+  for char in text.replace("\n", " ").chars {
+    match char {
+      '[' | '(' | '<' => {
+        depth += 1
+        runs.push("")
+      }
+      ']' | ')' | '>' => depth -= 1
+      else => if depth == 0 { runs[runs.size - 1].push_char(char) }
+    }
+  }
+
+  runs.map(run => Text(run.trim()))
+}
+
+fn gestures() -> List<Text> {
+  Set.of(motifs.gestures.flat_map(gesture => {
+    ["his", "her"].map(pronoun => gesture.replace("<A.his>", pronoun))
+  })).keys()
+}
+
+// Who and what a scene shows, leaving out how it's worded.
+fn contents(evening: Evening, dish: Dish, scene: Str) -> List<Text> {
+  detail = evening.strand(evening.sink[dish].theme).detail
+  (names + gestures() + [detail]).filter(word => scene.contains(word))
+}
+
+test "each scene has the same events in any two orders" (number: Int, one: Int, other: Int) {
+  evening = Evening(number)
+  var by_dish = Map<Dish, List<Text>>()
+  for order in [shuffled(one), shuffled(other)] {
+    for index, passage in passages(evening, order) {
+      dish = order[index]
+      shown = contents(evening, dish, passage.scene)
+      expect by_dish.get_or_insert(dish, shown) == shown
+
+      var rest = passage.scene[..]
+      for run in fixed_runs(evening.beat(dish).action).filter(run => not run.is_empty()) {
+        rest = rest.cut_text(run).1 else panic("{run} is missing from {passage.scene}")
+      }
+    }
+  }
+}
+
+test "each guest is introduced where they first appear, and nowhere else" (number: Int, seed: Int) {
+  story = passages(Evening(number), shuffled(seed)).map(passage => passage.whole()).join(" ")
+  present = names.filter(name => story.contains(name))
+  expect present.size == 5
+  for name in present {
+    after_name = story.cut_text(name).1 else panic("it's present")
+    expect [", a ", ", your ", ", the "].any(start => after_name.starts_with(start))
+    expect story.count(after_name.first_bytes(28)) == 1
+  }
+}
+
+test "a scene is 'earlier', with a 'had', just when it came before the last" (
+  number: Int,
+  seed: Int,
+) {
+  evening = Evening(number)
+  order = shuffled(seed)
+  for index, passage in passages(evening, order) {
+    is_earlier = index > 0 and evening.sink[order[index]].tick < evening.sink[order[index - 1]].tick
+    expect passage.scene.contains(" earlier, ") == is_earlier
+    expect passage.scene.contains(" later, ") == (index > 0 and not is_earlier)
+
+    first_verb = evening.beat(order[index]).action.cut('[').1 else panic("it has a verb")
+    [past, past_perfect, ..] =
+      first_verb.split_in(ascii_set("|]")).list() else panic("and two tenses")
+    expect passage.scene.contains(if is_earlier { past_perfect } else { past })
+    expect passage.scene.cut_text(". ").0.contains(" had ") == is_earlier
+  }
+}
+
+test "every 'again' and 'still' in the prose is true of the timeline" (number: Int, seed: Int) {
+  evening = Evening(number)
+  order = shuffled(seed)
+  var seen = List<(Tick, Text)>()
+  for index, passage in passages(evening, order) {
+    now = evening.sink[order[index]].tick
+    prose = passage.scene
+    var agains = 0, stills = prose.cut_text(" later, with ").1.map(_ => 1) else 0
+    for gesture in gestures().filter(gesture => prose.contains(gesture)) {
+      is_repeat = seen.any(((then, text)) => then < now and text.contains(gesture))
+      expect prose.contains("{gesture} again") == is_repeat
+      if is_repeat { agains += 1 }
+    }
+
+    for backdrop in evening.backdrops {
+      kind = backdrop.kind
+      showings = seen.filter(((then, text)) => {
+        then < now and (text.contains(kind.first) or text.contains("{kind.subject} was "))
+      })
+
+      latest = showings.map(showing => showing.0).max()
+      is_unbroken = latest is some(then) and backdrop.is_on[then..now + 1].all(is_on => is_on)
+      if prose.contains("{kind.subject} was still ") {
+        expect is_unbroken
+        stills += 1
+      }
+
+      if prose.contains("{kind.subject} was {kind.doing} again") {
+        expect latest is not none and backdrop.is_on[now] and not is_unbroken
+        agains += 1
+      }
+    }
+
+    words = passage.whole().split_in(ascii_set(" ,.")).map(word => Text(word))
+    expect words.count(word => word == "again") == agains
+    expect words.count(word => word == "still") == stills
+    seen.push((now, prose))
+  }
+}
+
+test "the prose has no marks or stray punctuation left in it" (number: Int, seed: Int) {
+  for passage in passages(Evening(number), shuffled(seed)) {
+    strays = ["<", ">", "[", "]", "(", ")", "|", "\n", "  ", " ,", ",,", ",.", ",?", ",'", ",:"]
+    expect strays.filter(stray => passage.whole().contains(stray)) == []
+  }
+}
+
+test "a clean dish has nothing more to tell" {
+  var narrator = Narrator(Evening(1))
+  expect narrator.wash(4) is not none
+  expect narrator.wash(7) is not none
+  expect narrator.wash(4) is none
+  expect narrator.washed == [4, 7]
+}
