@@ -12,6 +12,8 @@ pub const dish_count = 12
 // A position in the sink.
 pub type Dish = Int where 0 <= it < dish_count
 
+pub const dishes: List<Dish> = List.filled_by(dish_count, dish => dish)
+
 pub data Scene { theme: Theme, part: Part, tick: Tick }
 pub data Menu { soup: Text, roast: Text, dessert: Text }
 pub data Strand { plot: Plot, detail: Text }

@@ -21,6 +21,21 @@ pub fn Narrator.new(take evening: Evening) -> Narrator {
   Narrator { company: Company(evening.guests), evening }
 }
 
+pub fn Narrator.prologue(self) -> Text {
+  menu = @evening.menu
+  """
+    The guests have gone. There were five of them, and you gave them {menu.soup}, {menu.roast} and
+    {menu.dessert}, which means that you saw most of your own party from the kitchen door. The dishes
+    were closer, and they remember. You run the water until it is hot.
+    """
+}
+
+pub fn Narrator.dirty(self) -> List<Dish> {
+  claim every dish: Dish { result.has(dish) == not @washed.has(dish) }
+
+  evening.dishes.filter(dish => not @washed.has(dish))
+}
+
 // Tells the dish's scene, or returns none if it has been told.
 pub fn Narrator.wash(edit self, dish: Dish) -> Passage? {
   claim (result is none) == (old @washed).has(dish)

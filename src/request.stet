@@ -1,0 +1,49 @@
+// Works out what the reader means by a line.
+import ./evening { Dish }
+
+pub type Request =
+  | wash(Dish)            // which may be clean already
+  | which_of(List<Dish>)  // the words fit several dirty dishes
+  | any
+  | look
+  | help
+  | quit
+  | unknown
+
+const filler: List<Text> = ["wash", "the", "a", "an", "please"]
+
+// `names` has each dish's name, by its place in the sink.
+pub fn interpret(line: Str, names: [Text], washed: [Dish]) -> Request {
+  words = words_of(line).filter(word => not filler.has(word))
+  match words.join(" ") {
+    "" | "look" | "sink" => :look
+    "any" | "anything" => :any
+    "help" | "?" => :help
+    "quit" | "q" | "exit" | "bed" | "go to bed" => :quit
+    text if text.to_int() is some(number) => by_number(number)
+    else => by_name(words, names, washed)
+  }
+}
+
+fn words_of(text: Str) -> List<Text> {
+  text.lower_ascii()
+    .split_in(ascii_set(" \t\r.,!\""))
+    .filter(word => not word.is_empty())
+    .map(word => Text(word))
+}
+
+// The reader counts from 1.
+fn by_number(number: Int) -> Request {
+  if 1 <= number <= evening.dish_count { :wash(number - 1) } else { :unknown }
+}
+
+// A word that fits one dirty dish and some clean ones means the dirty one.
+fn by_name(words: [Text], names: [Text], washed: [Dish]) -> Request {
+  matches = evening.dishes.filter(dish => words.all(word => words_of(names[dish]).has(word)))
+  dirty = matches.filter(dish => not washed.has(dish))
+  match dirty {
+    [] => if matches.first() is some(clean) { :wash(clean) } else { :unknown }
+    [dish] => :wash(dish)
+    else => :which_of(dirty)
+  }
+}

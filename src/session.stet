@@ -1,0 +1,82 @@
+// The conversation with the reader: a line comes in, and whole lines go out. The story is set flush
+// left, and everything else is indented.
+import random
+import unicode/wrapping
+import ./evening { Dish, Evening }
+import ./narrator { Narrator }
+import ./request
+
+const width = 76
+const indent = "    "
+
+pub type Session {
+  number: Int,
+  narrator: Narrator,
+  rng: random.Rng,  // for "any"
+  pub readonly is_over: Bool = false,
+}
+
+pub fn Session.new(number: Int) -> Session {
+  Session { number, narrator: Narrator(Evening(number)), rng: random.stream(number, 1) }
+}
+
+pub fn Session.begin(self) -> List<Text> {
+  ["WASHING UP AFTERWARD", "Evening {@number}", ""]
+    + prose([@narrator.prologue()])
+    + @menu()
+    + aside(instructions)
+}
+
+const instructions = """
+  Type a dish's number or part of its name to wash it, "any" to take whatever comes to hand, "look"
+  to see the sink, or "quit" to go to bed.
+  """
+
+pub fn Session.respond(edit self, line: Str) -> List<Text> {
+  require not @is_over
+
+  names = evening.dishes.map(dish => @name(dish))
+  match request.interpret(line, names, @narrator.washed) {
+    :wash(dish) => @wash(dish)
+    :any => @wash(@rng.choice(@narrator.dirty()) else panic("the last dish ends the session"))
+    :which_of(dishes) =>
+      aside("Which one: {dishes.map(dish => "the {names[dish]} ({dish + 1})").join(" or ")}?")
+    :look => @menu()
+    :help => aside(instructions)
+    :quit => @end()
+    :unknown => aside("There's nothing like that in the sink. {instructions}")
+  }
+}
+
+pub fn Session.end(edit self) -> List<Text> {
+  @is_over = true
+  prose(["You turn out the light."])
+}
+
+fn Session.wash(edit self, dish: Dish) -> List<Text> {
+  passage = @narrator.wash(dish)
+    else return aside("The {@name(dish)} is in the rack, and has nothing more to tell.")
+  lines = prose([passage.at_sink, passage.scene])
+  lines + if @narrator.dirty().is_empty() { @end() } else { @menu() }
+}
+
+fn Session.name(self, dish: Dish) -> Text { @narrator.evening.beat(dish).dish }
+
+// A dish keeps its number until it's washed.
+fn Session.menu(self) -> List<Text> {
+  entries = @narrator.dirty().map(dish => "{"{dish + 1}".pad_start(2)} {@name(dish)}".pad_end(25))
+  rows = entries.chunks(3).map(row => indent + row.join("").trim_end())
+  ["{indent}In the sink:"] + rows + [""]
+}
+
+fn prose(paragraphs: [Text]) -> List<Text> {
+  paragraphs.flat_map(paragraph => wrap(paragraph, width) + [""])
+}
+
+fn aside(text: Str) -> List<Text> {
+  wrap(text, width - indent.size).map(row => indent + row) + [""]
+}
+
+fn wrap(text: Str, columns: Int) -> List<Text> {
+  wrapping.at_spaces(text.replace("\n", " "), F64(columns), word => F64(word.size))
+}
