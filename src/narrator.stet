@@ -2,10 +2,13 @@
 import ./clock { Tick }
 import ./evening { Dish, Evening, Scene }
 import ./guests { Company }
+import ./plot { Part }
 import ./script { Piece, Pronoun, Script, Wording }
+import ./suspense
+import ./themes { Theme }
 
 // The paragraphs that one dish adds to the story.
-pub data Passage { at_sink: Text, scene: Text }
+pub data Passage { at_sink: Text, scene: Text, remark: Text }
 
 pub type Narrator {
   pub readonly evening: Evening,
@@ -58,11 +61,45 @@ fn tell(edit company: Company, evening: Evening, told: [Scene], dish: Dish) -> P
   scene = evening.sink[dish]
   beat = evening.beat(dish)
   ticks = told.map(other => other.tick)
-  wording = Wording { steps_back: clock.step(ticks.last(), scene.tick) is :earlier(_) }
+  wording = Wording {
+    steps_back: clock.step(ticks.last(), scene.tick) is :earlier(_),
+    knows_secret: parts_told(told, scene.theme).has(:secret),
+  }
+
   view = Viewpoint { evening, scene, told: ticks, wording }
   Passage {
     at_sink: write(edit company, view, beat.at_sink),
     scene: write(edit company, view, "{clock.lead_in(ticks.last(), scene.tick)} {beat.action}"),
+    remark: write(edit company, view, remark_on(evening, told, scene)),
+  }
+}
+
+fn parts_told(told: [Scene], theme: Theme) -> List<Part> {
+  told.filter(scene => scene.theme == theme).map(scene => scene.part)
+}
+
+// Whether this scene solves a mystery, if it's told after those.
+fn is_explanation(scene: Scene, told: [Scene]) -> Bool {
+  scene.part == :secret and not parts_told(told, scene.theme).is_empty()
+}
+
+fn count_explanations(told: [Scene]) -> Int {
+  var count = 0
+  for index, scene in told {
+    if is_explanation(scene, told[..index]) { count += 1 }
+  }
+
+  count
+}
+
+fn remark_on(evening: Evening, told: [Scene], scene: Scene) -> Script {
+  strand = evening.strand(scene.theme)
+  remarks = suspense.remarks(scene.part, parts_told(told, scene.theme))
+  text = remarks.map(remark => remark.script(strand.plot)).join(" ")
+  if is_explanation(scene, told) {
+    "{suspense.surprise(count_explanations(told))} {text}"
+  } else {
+    text
   }
 }
 

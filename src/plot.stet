@@ -34,9 +34,11 @@ pub data Plot {
 pub type Part = secret | first_clue | second_clue
 
 pub fn Plot.beat(self, part: Part) -> read Beat {
-  match part {
-    :secret => @secret
-    :first_clue => @clues[0].beat
-    :second_clue => @clues[1].beat
-  }
+  if part == :secret { @secret } else { @clue(part).beat }
+}
+
+pub fn Plot.clue(self, part: Part) -> read Clue {
+  require part != :secret
+
+  @clues[if part == :first_clue { 0 } else { 1 }]
 }

@@ -56,7 +56,7 @@ pub fn Session.end(edit self) -> List<Text> {
 fn Session.wash(edit self, dish: Dish) -> List<Text> {
   passage = @narrator.wash(dish)
     else return aside("The {@name(dish)} is in the rack, and has nothing more to tell.")
-  lines = prose([passage.at_sink, passage.scene])
+  lines = prose([passage.at_sink, passage.scene, passage.remark])
   lines + if @narrator.dirty().is_empty() { @end() } else { @menu() }
 }
 
