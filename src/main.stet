@@ -1,8 +1,9 @@
-// washing-up [EVENING]
+// washing-up [EVENING] [--order DISHES]
 //
 // Reads the reader's choices from standard input, and prints the story.
 import cli
 import io
+import ./request
 import ./session { Session }
 
 type EveningNumber = Int where it >= 0, "can't be negative"
@@ -10,23 +11,25 @@ type EveningNumber = Int where it >= 0, "can't be negative"
 // Relive a dinner party in whatever order you wash the dishes.
 data Options {
   evening: EveningNumber?,  // the same number gives the same party. Leave it out for a new one
+  order: Text?,             // print just the story, washing these dishes, as in 3,1,12
 }
 
-Options is cli.Cli { evening as "EVENING" }
+Options is cli.Cli { evening as "EVENING", order as "--order DISHES" }
 
 fn print(lines: [Text]) {
   for line in lines { Console.print(line) }
 }
 
-fn converse(edit session: Session) {
-  print(session.begin())
+fn converse(number: Int) {
+  var conversation = Session(number)
+  print(conversation.begin())
   var input = io.stdin()
-  while not session.is_over {
+  while not conversation.is_over {
     print(
       if input.read_line() is some(line) {
-        session.respond(line.utf8_lossy())
+        conversation.respond(line.utf8_lossy())
       } else {
-        session.end()
+        conversation.end()
       }
     )
   }
@@ -36,7 +39,17 @@ fn main() -> u8 {
   options = cli.read<Options>("washing-up") catch e { return cli.report(e) }
 
   // A new evening's number is kept short, so that it's easy to come back to.
-  var session = Session(options.evening else Random.below(100_000))
-  converse(edit session) catch e { return io.report(2, "washing-up: {e}") }
+  number = options.evening else Random.below(100_000)
+  if options.order is some(text) {
+    order = request.parse_order(text) else {
+      problem: LogLine = "--order takes different numbers from 1 to 12, with commas between them"
+      return cli.report(cli.invalid("washing-up", problem))
+    }
+
+    print(session.whole_story(number, order))
+  } else {
+    converse(number) catch e { return io.report(2, "washing-up: {e}") }
+  }
+
   0
 }

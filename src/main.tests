@@ -19,7 +19,8 @@ fn story(output: Str) -> List<Text> {
 test "a dish can be picked by name, and then leaves the sink" with scenarios {
   with_tool(() => {
     output = play("7", "the cracked glass\n")
-    [_, before, after] = output.split_text("In the sink:").list() else panic("two menus")
+    menus = output.split_text("In the sink:").map(rest => Text(rest.cut_text("\n\n").0))
+    [_, before, after] = menus else panic("two menus")
     expect before.contains("cracked glass") and not after.contains("cracked glass")
     expect after.contains("untouched plate")
   })
@@ -45,6 +46,25 @@ test "a new evening says its number, which brings it back" with scenarios {
   with_tool(() => {
     output = play("", "1\n2\n")
     expect play(output.lines()[1].trim_prefix("Evening "), "1\n2\n") == output
+  })
+}
+
+test "the closing line's arguments print the same story, with no menus" with scenarios {
+  with_tool(() => {
+    for input in ["any\n".repeat(12), "glass\nplate\n"] {
+      output = play("7", input)
+      [.., arguments] = output.trim().lines() else panic("there's output")
+      straight_through = play(arguments.trim(), "")
+      expect story(straight_through) == story(output)
+      expect not straight_through.contains("\n ")
+    }
+  })
+}
+
+test "a bad order is refused before anything is told" with scenarios {
+  with_tool(() => {
+    result = run_command("7 --order 1,2,1")
+    expect result.exit_code == 2 and result.stdout == "" and result.stderr.contains("1 to 12")
   })
 }
 

@@ -1,5 +1,6 @@
 // Tells each dish's scene in words that suit what the reader has been told so far.
 import ./clock { Tick }
+import ./ending
 import ./evening { Dish, Evening, Scene }
 import ./guests { Company }
 import ./plot { Part }
@@ -52,6 +53,17 @@ pub fn Narrator.wash(edit self, dish: Dish) -> Passage? {
   passage = tell(edit @company, @evening, told, dish)
   @washed.push(dish)
   passage
+}
+
+// The story's last paragraphs, whether or not the sink is empty.
+pub fn Narrator.epilogue(edit self) -> List<Text> {
+  claim @washed == old @washed and identical(@evening, old @evening)
+
+  summary = ending.summary(@evening, @washed)
+  dish = ending.last_to_finish_a_plot(@evening, @washed) else return [summary]
+  scene = @evening.sink[dish]
+  view = Viewpoint { evening: @evening, scene, told: [], wording: Wording { knows_secret: true } }
+  [summary, write(edit @company, view, @evening.strand(scene.theme).plot.afterword)]
 }
 
 // Where the story stands as a paragraph is written.

@@ -182,6 +182,17 @@ test "the prose has no marks or stray punctuation left in it" (number: Int, seed
   }
 }
 
+test "a whole story ends with the afterword of the last dish's plot" (number: Int, seed: Int) {
+  var narrator = Narrator(Evening(number))
+  order = shuffled(seed)
+  for dish in order { _ = narrator.wash(dish) }
+  [_, afterword] = narrator.epilogue() else panic("a summary and an afterword")
+  expect says(
+    afterword,
+    narrator.evening.strand(narrator.evening.sink[order[11]].theme).plot.afterword,
+  )
+}
+
 test "a clean dish has nothing more to tell" {
   var narrator = Narrator(Evening(1))
   expect narrator.wash(4) is not none

@@ -20,9 +20,22 @@ pub fn interpret(line: Str, names: [Text], washed: [Dish]) -> Request {
     "any" | "anything" => :any
     "help" | "?" => :help
     "quit" | "q" | "exit" | "bed" | "go to bed" => :quit
-    text if text.to_int() is some(number) => by_number(number)
+    text if text.to_int() is some(number) =>
+      by_number(number).map(dish => Request.wash(dish)) else :unknown
     else => by_name(words, names, washed)
   }
+}
+
+// Reads a list such as "3,1,12", or returns none unless each item is a different dish.
+pub fn parse_order(text: Str) -> List<Dish>? {
+  var order = List<Dish>()
+  for item in text.split(',') {
+    dish = try by_number(try item.trim().to_int())
+    if order.has(dish) { return none }
+    order.push(dish)
+  }
+
+  order
 }
 
 fn words_of(text: Str) -> List<Text> {
@@ -33,8 +46,8 @@ fn words_of(text: Str) -> List<Text> {
 }
 
 // The reader counts from 1.
-fn by_number(number: Int) -> Request {
-  if 1 <= number <= evening.dish_count { :wash(number - 1) } else { :unknown }
+fn by_number(number: Int) -> Dish? {
+  if 1 <= number <= evening.dish_count { number - 1 } else { none }
 }
 
 // A word that fits one dirty dish and some clean ones means the dirty one.

@@ -39,6 +39,15 @@ test meaning {
   "Go to bed."              => :quit
 }
 
+test parse_order {
+  "3,1, 12" => [2, 0, 11]
+  "3,3"     => none
+  "0"       => none
+  "13"      => none
+  "3,"      => none
+  ""        => none
+}
+
 test "no dish's name is also a command, or fits a dish that can share its sink" {
   var all = List<(Theme, Int, Text)>()
   for theme in Theme.all {

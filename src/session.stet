@@ -3,11 +3,12 @@
 import random
 import unicode/wrapping
 import ./evening { Dish, Evening }
-import ./narrator { Narrator }
+import ./narrator { Narrator, Passage }
 import ./request
 
 const width = 76
 const indent = "    "
+const section_break = "~"
 
 pub type Session {
   number: Int,
@@ -21,10 +22,7 @@ pub fn Session.new(number: Int) -> Session {
 }
 
 pub fn Session.begin(self) -> List<Text> {
-  ["WASHING UP AFTERWARD", "Evening {@number}", ""]
-    + prose([@narrator.prologue()])
-    + @menu()
-    + aside(instructions)
+  opening(@number, @narrator) + @menu() + aside(instructions)
 }
 
 const instructions = """
@@ -50,13 +48,18 @@ pub fn Session.respond(edit self, line: Str) -> List<Text> {
 
 pub fn Session.end(edit self) -> List<Text> {
   @is_over = true
-  prose(["You turn out the light."])
+  lines = closing(edit @narrator)
+  if @narrator.washed.is_empty() { return lines }
+  order = @narrator.washed.map(dish => "{dish + 1}").join(",")
+  lines
+    + aside("To read this story straight through, run the program with:")
+    + aside("{@number} --order {order}")
 }
 
 fn Session.wash(edit self, dish: Dish) -> List<Text> {
   passage = @narrator.wash(dish)
     else return aside("The {@name(dish)} is in the rack, and has nothing more to tell.")
-  lines = prose([passage.at_sink, passage.scene, passage.remark])
+  lines = lines_of(passage)
   lines + if @narrator.dirty().is_empty() { @end() } else { @menu() }
 }
 
@@ -68,6 +71,27 @@ fn Session.menu(self) -> List<Text> {
   rows = entries.chunks(3).map(row => indent + row.join("").trim_end())
   ["{indent}In the sink:"] + rows + [""]
 }
+
+// The same story as a session that washes these dishes, with nothing else.
+pub fn whole_story(number: Int, order: [Dish]) -> List<Text> {
+  var teller = Narrator(Evening(number))
+  var lines = opening(number, teller)
+  for dish in order {
+    lines += lines_of(teller.wash(dish) else panic("an order has each dish at most once"))
+  }
+
+  lines + closing(edit teller)
+}
+
+fn opening(number: Int, teller: Narrator) -> List<Text> {
+  ["WASHING UP AFTERWARD", "Evening {number}", ""] + prose([teller.prologue()])
+}
+
+fn lines_of(passage: Passage) -> List<Text> {
+  [section_break, ""] + prose([passage.at_sink, passage.scene, passage.remark])
+}
+
+fn closing(edit teller: Narrator) -> List<Text> { [section_break, ""] + prose(teller.epilogue()) }
 
 fn prose(paragraphs: [Text]) -> List<Text> {
   paragraphs.flat_map(paragraph => wrap(paragraph, width) + [""])

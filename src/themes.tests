@@ -73,6 +73,7 @@ test "a remark only speaks of guests from the scenes that must have been told" {
     in_clues = plot.clues.flat_map(clue => named_in(clue.beat.action))
     expect named_in(plot.omen).all(role => in_secret.has(role))
     expect named_in(plot.theory).all(role => in_clues.has(role))
+    expect named_in(plot.retraction + plot.afterword).all(role => (in_secret + in_clues).has(role))
     for part in Part.all { expect named_in(plot.beat(part).at_sink) == [] }
     for clue in plot.clues {
       in_clue = named_in(clue.beat.action)

@@ -1,0 +1,41 @@
+import ./plot { Part }
+import ./themes { Theme }
+
+fn dish_of(evening: Evening, theme: Theme, part: Part) -> Dish {
+  evening.sink.find_where(scene => scene.theme == theme and scene.part == part)
+    else panic("every part is in the sink")
+}
+
+test "going to bed early names the mysteries that are left, and no others" (number: Int) {
+  party = Evening(number)
+  glass = evening.dishes.first_where(dish => party.beat(dish).dish == "cracked glass")
+    else panic("it's there")
+  plate = evening.dishes.first_where(dish => party.beat(dish).dish == "untouched plate")
+    else panic("it's there")
+  grudge = dish_of(party, :grudge, :secret)
+  expect summary(party, []).ends_with("it can soak.")
+  expect summary(party, [glass, plate]).ends_with("over the cracked glass and the untouched plate.")
+  expect summary(party, [glass, plate, grudge]).ends_with("awake over the untouched plate.")
+  expect summary(party, [grudge, glass]).contains("You have no questions")
+}
+
+test "the ending knows how the sink was emptied" (number: Int) {
+  party = Evening(number)
+  in_order = evening.dishes.sorted_by(dish => party.sink[dish].tick)
+  expect summary(party, in_order).contains("exactly the order")
+  expect summary(party, in_order.reversed()).contains("exactly backward")
+  expect not summary(party, in_order[1..] + in_order[..1]).contains("exactly")
+
+  secrets_first = evening.dishes.sorted_by(dish => party.sink[dish].part != :secret)
+  expect summary(party, secrets_first).contains("You knew the reason for everything")
+  expect summary(party, secrets_first.reversed()).contains("the last to know")
+}
+
+test "only a finished plot has the last word" {
+  party = Evening(1)
+  love = Part.all.map(part => dish_of(party, :love, part))
+  news = Part.all.map(part => dish_of(party, :news, part))
+  expect last_to_finish_a_plot(party, love[..2] + news[..2]) is none
+  expect last_to_finish_a_plot(party, love + news[..2]) == love[2]
+  expect last_to_finish_a_plot(party, love[..2] + news + love[2..]) == love[2]
+}
