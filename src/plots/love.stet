@@ -1,7 +1,7 @@
 // Plots in which A and B are a couple, one way or another.
 import ../plot { Beat, Clue, Plot }
 
-pub const plots: List<Plot> = [ring]
+pub const plots: List<Plot> = [ring, newlyweds]
 
 const ring = Plot {
   details: ["a garnet engagement ring", "an engagement ring with a very small sapphire"],
@@ -65,5 +65,72 @@ const ring = Plot {
   afterword: """
     Your phone lights up on the windowsill. It is a photograph of <B>'s left hand, taken at a bus
     stop. Under it <A> has written: No thanks to the mint.
+    """,
+}
+
+const newlyweds = Plot {
+  details: ["Tuesday", "a week ago Friday"],
+  secret: Beat {
+    dish: "shared teacup",
+    course: :coffee,
+    at_sink: "This teacup has been drunk from on both sides.",
+    action: """
+      <A> [backed|had backed] into the pantry with one cup of tea. <B> [followed|had followed], and
+      shut the door. You had spent months plotting to introduce them, but they had met by
+      themselves, on a train, and had been married since <detail>. <backdrop> "We have to say
+      something." <A> <habit>. "We can't. There were place cards." They agreed to fall in love
+      gradually, starting next month, and to let you take the credit.
+      """,
+  },
+  clues: [
+    Clue {
+      beat: Beat {
+        dish: "bowl of olives",
+        course: :drinks,
+        at_sink: "In with the last few olives is a little heap of red pimentos, neatly extracted.",
+        action: """
+          you [took|had taken] <A> by the elbow, for the introduction that was the real purpose of
+          the whole dinner. You [presented|had presented] <B>. They shook hands like (diplomats|bad
+          actors), and <A> <habit> and asked how the name was spelled. Then, without looking down,
+          <A> picked the pimento out of an olive, and <B>, not looking either, held out a hand for
+          what was left.
+          """,
+      },
+      question: "How can you tell that a person hates pimentos, forty seconds into knowing them?",
+      recognition: "How is it spelled! It is on the certificate.",
+      answer: "Naturally <A> knew about the pimentos.",
+    },
+    Clue {
+      beat: Beat {
+        dish: "carving knife",
+        course: :roast,
+        at_sink: "The carving knife has two sets of fingerprints on it, going opposite ways.",
+        action: """
+          <A> [offered|had offered] to carve a little more. <B> [observed|had observed] that this
+          was no way to hold a knife, and within a minute the two (strangers|newlyweds) were at it
+          hammer and tongs. <backdrop> "You always do this," said <B>, and then, into the silence,
+          "I should imagine." <C> asked for the salt, and was passed it by three people.
+          """,
+      },
+      question: "Always? You only introduced them this evening.",
+      recognition: """
+        It was the most married thing that you ever saw, and you sat there worrying that they
+        weren't hitting it off.
+        """,
+      answer: "The fight over the knife was no first impression. It was a tradition.",
+    },
+  ],
+  omen: """
+    Married! You look at the rest of the sink, and dread to think how pleased with yourself you
+    were.
+    """,
+  theory: """
+    The olive, the knife: those two have a past, and they are hiding it. You decide that it was a
+    lawsuit.
+    """,
+  retraction: "Well, it was a legal proceeding.",
+  afterword: """
+    Next month <A> will telephone, shyly, to ask for <B>'s number. You practice your surprise on the
+    dark window until you have it perfect.
     """,
 }

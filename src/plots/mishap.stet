@@ -1,7 +1,7 @@
 // Plots in which A has an accident in your home, and B helps to keep it from you.
 import ../plot { Beat, Clue, Plot }
 
-pub const plots: List<Plot> = [cat]
+pub const plots: List<Plot> = [cat, dropped_roast]
 
 const cat = Plot {
   details: ["gray", "black", "ginger"],
@@ -69,5 +69,73 @@ const cat = Plot {
   afterword: """
     Something scratches at the window. You open it, and your cat steps in over the clean plates,
     smelling of hedges. It looks at the <detail> cat on the chair. The cat on the chair looks at you.
+    """,
+}
+
+const dropped_roast = Plot {
+  details: ["the refrigerator", "the radiator", "the dresser"],
+  secret: Beat {
+    dish: "dented roasting pan",
+    course: :soup,
+    at_sink: "The roasting pan has a new dent in one corner, about the shape of your floor.",
+    action: """
+      <A> [volunteered|had volunteered] to look in on the <roast>, and lifted it out of the oven
+      with a wet cloth. It [traveled|had traveled] the length of the kitchen and [came|come] to rest
+      under <detail>. <B> arrived in time to get it out with the mop. They rinsed it, and picked off
+      what they could see. <A> <habit>. "Parsley," said <B>, like a surgeon. "All of it."
+      """,
+  },
+  clues: [
+    Clue {
+      beat: Beat {
+        dish: "gravy boat",
+        course: :roast,
+        at_sink: "The gravy boat has been scraped dry. You made enough for twelve.",
+        action: """
+          <A> [seized|had seized] the gravy boat and flooded what was left on the platter. <B>
+          [chose|had chosen] that moment to become a vegetarian. <backdrop> Then <C> held up
+          (something small and blue|a small blue souvenir of the floor) on the end of a fork, and
+          wondered what it was, and <A> leaned across the table and ate it. "Juniper," said <A>.
+          """,
+      },
+      question: "There is no juniper in the recipe. There is no juniper in the house. What was it?",
+      recognition: """
+        You have been missing the cap of that pen for a year. You suppose that is the end of it.
+        """,
+      answer: "The gravy was camouflage, and swallowing the juniper was an act of real courage.",
+    },
+    Clue {
+      beat: Beat {
+        dish: "chewed teaspoon",
+        course: :coffee,
+        at_sink: "There are tooth marks in this teaspoon.",
+        action: """
+          <C> [asked|had asked] you for the recipe. There had been something in the <roast> tonight,
+          a depth, a note of (lemon or possibly pine|what you now know to be floor polish), and you
+          [said|had said] modestly that it was all in the resting. <backdrop> <A> <habit> and bit
+          down on a teaspoon. <B> had to go and look at your bookshelves, and stood there with
+          shaking shoulders.
+          """,
+      },
+      question: """
+        It was a perfectly ordinary compliment, and you thought that you took it well. What was the
+        joke?
+        """,
+      recognition: "All in the resting. Well, it did rest.",
+      answer: "The note of pine was your floor.",
+    },
+  ],
+  omen: """
+    You look down. There is one very clean stripe across the floor. You try to remember whether you
+    had seconds.
+    """,
+  theory: """
+    The gravy, the sniggering. It comes to you that you cannot cook, that you never could, and that
+    your friends take turns keeping it from you.
+    """,
+  retraction: "So you can cook, at least.",
+  afterword: """
+    You promised <C> the recipe, and you are a person of your word. You write it out on a card, and
+    at the bottom, in the interests of accuracy, you add: Drop.
     """,
 }

@@ -1,7 +1,7 @@
 // Plots in which A can't eat. Each has an untouched plate, for a reason of its own.
 import ../plot { Beat, Clue, Plot }
 
-pub const plots: List<Plot> = [birthday]
+pub const plots: List<Plot> = [birthday, posting]
 
 const untouched_plate = "untouched plate"
 
@@ -74,5 +74,75 @@ const birthday = Plot {
   afterword: """
     You take down the calendar and find <detail>. You will have <A> to dinner on the real day, you
     decide, and lay a place for an old man, and let him think it was his idea.
+    """,
+}
+
+const posting = Plot {
+  details: ["a weather station in Antarctica", "a bird sanctuary in the South Atlantic"],
+  secret: Beat {
+    dish: "stranded soup bowl",
+    course: :soup,
+    at_sink: "You found this bowl on the edge of the bathtub, half full.",
+    action: """
+      <A> [carried|had carried] a buzzing phone out to the bathroom, and the soup too, without
+      noticing. The call [was|had been] about a job, applied for as a joke, at <detail>. Their first
+      choice had broken a hip. It was for three years, and the boat left on the ninth. <backdrop>
+      <A> <habit>, listened to all of you laughing through the wall, and said yes.
+      """,
+  },
+  clues: [
+    Clue {
+      beat: Beat {
+        dish: untouched_plate,
+        course: :roast,
+        at_sink: """
+          Not a pea has been moved. You could serve this plate to somebody else, and for a moment
+          you consider it.
+          """,
+        action: """
+          <A> [let|had let] a full plate go cold. <A.He> [looked|had looked] instead at each of you
+          in turn, for a long time, (until people began to check their teeth|like somebody packing),
+          and then at the lampshade. <B> asked if it was the gravy. <A> <habit> and said no, it was
+          wonderful gravy, it was the best gravy in the world, and had to stop talking.
+          """,
+      },
+      question: "It is gravy from a packet. What is the matter with <A>?",
+      recognition: """
+        Three years is a long time to go without gravy. You would have made it properly, if you had
+        known.
+        """,
+      answer: "The plate went cold because <A> was busy learning you all by heart.",
+    },
+    Clue {
+      beat: Beat {
+        dish: "sugar bowl",
+        course: :coffee,
+        at_sink: """
+          At the bottom of the sugar bowl is a small key, of the kind that fits a bicycle lock.
+          """,
+        action: """
+          <A> [began|had begun] giving things away. <A.He> [promised|had promised] a fern to <B>.
+          The good frying pan was to go to <C>. <backdrop> "I won't be needing them," said <A>,
+          (lightly|who would be allowed one suitcase), and when you said that you couldn't possibly
+          take the bicycle, <A.he> dropped the key in the sugar.
+          """,
+      },
+      question: "<A> loves that bicycle. Who stops needing a bicycle?",
+      recognition: "You dry the key. You will keep the tires pumped up.",
+      answer: "The bicycle is yours because there will be nowhere to ride it.",
+    },
+  ],
+  omen: """
+    Three years. And <A> came back to the table and sat down, and you noticed nothing. Or did you?
+    You eye the sink.
+    """,
+  theory: """
+    No appetite, and giving everything away. You have to hold on to the edge of the sink. <A> is
+    dying, and you served <roast>.
+    """,
+  retraction: "Nobody is dying! You could kiss the faucet.",
+  afterword: """
+    You look up how long the mail takes to reach <detail>. Then you get a packet of gravy out of the
+    cupboard, and go to find an envelope.
     """,
 }
