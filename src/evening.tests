@@ -30,6 +30,15 @@ test "every sink has a cracked glass and an untouched plate" (number: Int) {
   expect dishes.has("cracked glass") and dishes.has("untouched plate")
 }
 
+test "every plot turns up in some evening" {
+  evenings = List.filled_by(40, number => Evening(number))
+  for theme in Theme.all {
+    for plot in theme.plots() {
+      expect evenings.any(evening => evening.strand(theme).plot == plot)
+    }
+  }
+}
+
 test "the first dish in the sink may be from any time in the evening" {
   courses = Set.of(List.filled_by(100, number => Evening(number).beat(0).course))
   expect courses.size >= 5

@@ -1,7 +1,7 @@
 // Plots in which A has an old score with B. Each has a cracked glass, for a reason of its own.
 import ../plot { Beat, Clue, Plot }
 
-pub const plots: List<Plot> = [anecdote, debt]
+pub const plots: List<Plot> = [anecdote, debt, wine]
 
 const cracked_glass = "cracked glass"
 
@@ -16,10 +16,10 @@ const anecdote = Plot {
       """,
     action: """
       <A> [cornered|had cornered] <B> among the coats. "That story of yours, about the night in
-      <detail>," <A> [said|had said]. "It happened to me. I told it to you twelve years ago, when you
-      were in the hospital and couldn't sleep." <B> began to laugh, and stopped, as the memory came
-      off in one piece like a label. <A> <habit> and handed over the brandy. "Keep it. You tell it
-      better. But the door was green."
+      <detail>," <A> [said|had said]. "It happened to me. I told it to you twelve years ago, when
+      you were in the hospital and couldn't sleep." <B> began to laugh, and stopped, as the memory
+      came off in one piece like a label. <A> <habit> and handed over the brandy. "Keep it. You tell
+      it better. But the door was green."
       """,
   },
   clues: [
@@ -42,7 +42,8 @@ const anecdote = Plot {
         glass lasted as far as the caretaker.
         """,
       answer: """
-        No wonder the glass cracked: <A> had to sit there and be told <A.his> own life, with gestures.
+        No wonder the glass cracked: <A> had to sit there and be told <A.his> own life, with
+        gestures.
         """,
     },
     Clue {
@@ -50,8 +51,8 @@ const anecdote = Plot {
         dish: "serving spoon",
         course: :dessert,
         at_sink: """
-          The serving spoon has been pointed at somebody. You can tell from the way the <dessert> has
-          run down the handle.
+          The serving spoon has been pointed at somebody. You can tell from the way the <dessert>
+          has run down the handle.
           """,
         action: """
           <A> [raised|had raised] the spoon and asked <B> what color the door was. "What door?" "In
@@ -154,5 +155,77 @@ const debt = Plot {
   afterword: """
     In the hall you find <B>'s scarf, with something fat and brown pinned into the fold. You will
     drop it off on Wednesday, so that there is time to prepare.
+    """,
+}
+
+const wine = Plot {
+  details: ["a gas station", "a discount pharmacy", "a ferry terminal"],
+  secret: Beat {
+    dish: "purple funnel",
+    course: :drinks,
+    at_sink: "The funnel is stained purple. You have not used the funnel since you moved in.",
+    action: """
+      <A> [shut|had shut] the kitchen door and poured a carton of wine from <detail> into a very
+      old, very grand, very empty bottle. It [was|had been] meant for <B>. Three years ago, in
+      company, <B> had described <A>'s favorite red as brave. <backdrop> The plan was to let <B>
+      praise it for a good long time, and then to stand up and produce the carton. <A> <habit> and
+      ran through a short speech.
+      """,
+  },
+  clues: [
+    Clue {
+      beat: Beat {
+        dish: cracked_glass,
+        course: :roast,
+        at_sink: """
+          The glass is cracked across the foot, from being put down by somebody who had meant to
+          raise it.
+          """,
+        action: """
+          <B> [tasted|had tasted] the wine from the dusty bottle and [went|gone] quiet. <A>
+          [rose|had risen], glass in hand, with (an odd glitter|the glitter of revenge). <backdrop>
+          "My mother drank this," said <B>. "Out of a mug, doing the ironing. I've been trying wines
+          for twenty years, and I never knew what it was called." <B> was crying. <A> stood there a
+          moment longer, and then sat down so hard that something snapped.
+          """,
+      },
+      question: """
+        You have never seen anybody so thoroughly not say something. What had <A> stood up for?
+        """,
+      recognition: """
+        It would have been such a good speech. You have never liked <A> more than for not making it.
+        """,
+      answer: "That is the speech that <A> stood up to make, and cracked a glass not making.",
+    },
+    Clue {
+      beat: Beat {
+        dish: "dusty wine bottle",
+        course: :goodbyes,
+        at_sink: "Somebody has peeled the label off this bottle, very carefully, to take home.",
+        action: """
+          <B> [begged|had begged] to know where more of that wine could be found, at any price. <A>
+          [explained|had explained], (rather slowly|making it up a word at a time), that it came
+          from one small hillside, and that the grower saw nobody else. "Could he spare a bottle at
+          Christmas?" <A> <habit>, with the look of a prisoner hearing the sentence. "Every
+          Christmas," <A.he> said.
+          """,
+      },
+      question: "Since when does <A> know a grower? And why look so wretched about it?",
+      recognition: "A carton a year, through a funnel, for life. Revenge is a terrible thing.",
+      answer: "There is no hillside. There is only <A>, every Christmas, with a funnel.",
+    },
+  ],
+  omen: """
+    You rinse the funnel thoughtfully. You had two glasses of that, and you believe that you used
+    the word velvety.
+    """,
+  theory: """
+    A priceless wine, a guilty face, a source that cannot be named. You have been serving stolen
+    goods, and <A> is the thief.
+    """,
+  retraction: "Nothing was stolen. It cost less than the parsley.",
+  afterword: """
+    The carton is behind the bread box, with an inch left in it. You pour it into a mug, and drink
+    it standing up, beside the ironing board. It is terrible. You can see what <B> means.
     """,
 }

@@ -1,7 +1,7 @@
 // Plots in which A and B are a couple, one way or another.
 import ../plot { Beat, Clue, Plot }
 
-pub const plots: List<Plot> = [ring, newlyweds]
+pub const plots: List<Plot> = [ring, newlyweds, separation]
 
 const ring = Plot {
   details: ["a garnet engagement ring", "an engagement ring with a very small sapphire"],
@@ -132,5 +132,76 @@ const newlyweds = Plot {
   afterword: """
     Next month <A> will telephone, shyly, to ask for <B>'s number. You practice your surprise on the
     dark window until you have it perfect.
+    """,
+}
+
+const separation = Plot {
+  details: ["Easter", "the day that the new sofa came"],
+  secret: Beat {
+    dish: "twisted ice tray",
+    course: :drinks,
+    at_sink: """
+      The ice tray is empty and slightly twisted. It took two people a long time to fetch that ice.
+      """,
+    action: """
+      <A> [went|had gone] to the kitchen for ice. <B> [came|had come] along to go over the story.
+      They were the couple that you measured all other couples against, and they had been living
+      apart since <detail>. "One last dinner," said <B>, "and then we'll tell people." <A> <habit>
+      and asked which side they usually sat on. They practiced a hand on a shoulder until it looked
+      like nothing at all.
+      """,
+  },
+  clues: [
+    Clue {
+      beat: Beat {
+        dish: "pair of soup spoons",
+        course: :soup,
+        at_sink: """
+          Two soup spoons have come back nested, one inside the other. You have to pry them apart.
+          """,
+        action: """
+          <A> [told|had told] the table about falling in love with <B>. It is a story with a wrong
+          train and an umbrella in it, and the two of them usually fight over it like gulls, but
+          tonight <B> [let|had let] every word stand, even the part about whose umbrella it was.
+          <backdrop> "That's just how it was," said <B>, (gently|as one speaks of the dead). <C>
+          said that it gave a person hope.
+          """,
+      },
+      question: "Eleven years together, and <B> has never conceded the umbrella. Why tonight?",
+      recognition: """
+        There is no point in winning an umbrella, you suppose, if nobody is going to be under it
+        with you.
+        """,
+      answer: "Nobody fought for the umbrella because it was the farewell performance.",
+    },
+    Clue {
+      beat: Beat {
+        dish: "ladle",
+        course: :goodbyes,
+        at_sink: "The ladle has been used for something more exact than serving.",
+        action: """
+          <A> [accepted|had accepted] the leftover <soup> to take home, and asked if you could spare
+          a second jar. <B> [did|had done] the ladling, crouching to get the levels even. <backdrop>
+          There was one spoonful over. "You have it." "No, you." <A> <habit>. Then the happiest
+          couple you know carried a jar each to the door, (very carefully|like people leaving a
+          lawyer's office).
+          """,
+      },
+      question: "They have one refrigerator. Why two jars?",
+      recognition: "Two jars, two refrigerators. You wish that you had made more soup.",
+      answer: "The two jars were going to two addresses.",
+    },
+  ],
+  omen: """
+    You sat them side by side. You believe that you may have called them an example to us all.
+    """,
+  theory: """
+    So tender about the umbrella, so scrupulous about the soup. They have never been happier, you
+    conclude, and you feel a small, mean stab of envy.
+    """,
+  retraction: "And you envied them.",
+  afterword: """
+    There is an umbrella in the hall that is not yours. Each of them must have left it for the
+    other. You stand it where it can be seen from the door.
     """,
 }

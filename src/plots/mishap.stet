@@ -1,7 +1,7 @@
 // Plots in which A has an accident in your home, and B helps to keep it from you.
 import ../plot { Beat, Clue, Plot }
 
-pub const plots: List<Plot> = [cat, dropped_roast]
+pub const plots: List<Plot> = [cat, dropped_roast, coffee_pot]
 
 const cat = Plot {
   details: ["gray", "black", "ginger"],
@@ -137,5 +137,76 @@ const dropped_roast = Plot {
   afterword: """
     You promised <C> the recipe, and you are a person of your word. You write it out on a card, and
     at the bottom, in the interests of accuracy, you add: Drop.
+    """,
+}
+
+const coffee_pot = Plot {
+  details: ["your grandmother's", "your great-aunt's"],
+  secret: Beat {
+    dish: "gluey cheese knife",
+    course: :soup,
+    at_sink: "There is something on this knife that isn't cheese, and it does not come off.",
+    action: """
+      <A> [went|had gone] looking for the pepper and found, with an elbow, <detail> coffee pot. The
+      handle [came|had come] off as neatly as an ear. <B> happened to have glue, being that kind of
+      person, and spread it with a knife, and read the tube aloud: three hours to set, and keep away
+      from heat. <backdrop> <A> <habit>. "Then nobody is having coffee," <A.he> said, "for as long
+      as I can stand up."
+      """,
+  },
+  clues: [
+    Clue {
+      beat: Beat {
+        dish: "chipped carafe",
+        course: :dessert,
+        at_sink: "The carafe has a fresh chip in it, where somebody rang it with a spoon.",
+        action: """
+          you [stood|had stood] up to see about the coffee. <A> [leaped|had leaped] up too,
+          [rang|rung] the carafe for silence, and proposed a toast to you. It took in your
+          childhood, your character and your way with houseplants, and whenever it seemed about to
+          land, <B> consulted (something under the table|the tube of glue) and called out, "Tell
+          about the curtains." <backdrop> You had never known that you were so loved.
+          """,
+      },
+      question: "Nine minutes, and it was not even your birthday. What had you done to deserve it?",
+      recognition: """
+        So that is what your life and character come to: nine minutes of drying time. And you were
+        moved.
+        """,
+      answer: "The toast was a filibuster.",
+    },
+    Clue {
+      beat: Beat {
+        dish: "good coffee pot",
+        course: :coffee,
+        at_sink: "You lower <detail> coffee pot into the water with both hands, as it deserves.",
+        action: """
+          <A> [insisted|had insisted] on doing all the pouring, and carried the pot around the table
+          by its scalding belly, (like a rescued child|to spare the glue). <C> [pointed|had pointed]
+          out that there was a handle. <A> set it down, <habit>, and said with streaming eyes that
+          <A.he> just liked to feel close to it.
+          """,
+      },
+      question: "It is a nice pot. But who loves a pot that much?",
+      recognition: """
+        You turn the pot to the light. There is the join, as fine as a hair. It is really very good
+        work.
+        """,
+      answer: "<A> scalded both hands rather than trust that handle.",
+    },
+  ],
+  omen: """
+    Three hours. You count on your wet fingers, and it does not come out. You wonder what on earth
+    they did.
+    """,
+  theory: """
+    The speech, the tears, the clinging to your china. There is no getting around it: <A> is in love
+    with you. You will have to be very kind.
+    """,
+  retraction: "Not in love with you, then. You had been getting used to it.",
+  afterword: """
+    You put the coffee pot back on its shelf. Some day you will tell <A> that the handle has come
+    off at every party since 1974, and that the family uses toothpaste. But you would like that
+    toast in writing first.
     """,
 }

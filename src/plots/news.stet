@@ -1,7 +1,7 @@
 // Plots in which A can't eat. Each has an untouched plate, for a reason of its own.
 import ../plot { Beat, Clue, Plot }
 
-pub const plots: List<Plot> = [birthday, posting]
+pub const plots: List<Plot> = [birthday, posting, lottery]
 
 const untouched_plate = "untouched plate"
 
@@ -63,8 +63,8 @@ const birthday = Plot {
     },
   ],
   omen: """
-    You let the tap run for a while. So <A> came to your table straight from another. You wonder what
-    that looked like, and whether you were gracious.
+    You let the tap run for a while. So <A> came to your table straight from another. You wonder
+    what that looked like, and whether you were gracious.
     """,
   theory: """
     Cake in the pocket, no room for dinner. It is obvious: <A> went to a better party first. You
@@ -144,5 +144,79 @@ const posting = Plot {
   afterword: """
     You look up how long the mail takes to reach <detail>. Then you get a packet of gravy out of the
     cupboard, and go to find an envelope.
+    """,
+}
+
+const lottery = Plot {
+  details: ["four million", "eleven million", "six and a half million"],
+  secret: Beat {
+    dish: "colander",
+    course: :soup,
+    at_sink: """
+      The colander is full of potato peelings, on a sheet of newspaper with one corner torn off.
+      """,
+    action: """
+      <A> [came|had come] out to the kitchen to be useful, and noticed the lottery numbers in the
+      newspaper under your peelings. <A.He> [checked|had checked] them against an old ticket, idly,
+      and then moved a peeling and checked the last one. It came to <detail>. <backdrop> <A>
+      <habit>, put the ticket in <A.his> left shoe, and decided to have one more evening as somebody
+      whom people simply liked.
+      """,
+  },
+  clues: [
+    Clue {
+      beat: Beat {
+        dish: untouched_plate,
+        course: :roast,
+        at_sink: """
+          The plate has come back as full as it went out. Even the knife and fork are clean.
+          """,
+        action: """
+          <A> [sat|had sat] over a full plate without lifting a fork, holding (one foot|the valuable
+          foot) slightly off the floor. Once, <A.he> [laughed|had laughed] at a potato. <B> was
+          complaining about the price of stamps when <A> <habit> and asked whether anybody happened
+          to know what a lighthouse went for.
+          """,
+      },
+      question: "What was so funny about the potato? You thought that they came out rather well.",
+      recognition: "You would not have been able to swallow either. You wonder which lighthouse.",
+      answer: "Nobody could eat dinner with <detail> in one shoe.",
+    },
+    Clue {
+      beat: Beat {
+        dish: "mustard pot",
+        course: :goodbyes,
+        at_sink: """
+          A scrap of newspaper is stuck to the bottom of the mustard pot. It says: Roof. Don't
+          argue.
+          """,
+        action: """
+          <A> [limped|had limped] around your kitchen, studying the stain on the ceiling, and
+          [wrote|written] something down. Then <A.he> [went|had gone] to <C> and borrowed the bus
+          fare, (with a peculiar smile|having nothing smaller). <backdrop> <C> said that there was
+          no hurry about paying it back. "I'll remember that you said that," said <A>.
+          """,
+      },
+      question: "What about the roof? And since when does <A> limp?",
+      recognition: """
+        You look up at the stain. You feel that you ought to argue, but you find that you can bear
+        not to.
+        """,
+      answer: "The limp was the ticket, and the note under the mustard means a new roof.",
+    },
+  ],
+  omen: """
+    You were four feet away, looking for the nutmeg. You go back over the evening, hoping that you
+    were likable.
+    """,
+  theory: """
+    Not eating, borrowing bus fare, raving about property. <A> has lost everything, poor soul. You
+    resolve to make a casserole.
+    """,
+  retraction: "The casserole will not be required.",
+  afterword: """
+    You will say nothing until you are told. But you put the leftovers in a box with <A>'s name on
+    it, because that is what happens to people who are simply liked, and it had better go on
+    happening.
     """,
 }
