@@ -9,7 +9,7 @@ import ./suspense
 import ./themes { Theme }
 
 // The paragraphs that one dish adds to the story.
-pub data Passage { at_sink: Text, scene: Text, remark: Text }
+pub data Passage { at_sink: Text, scene: Text, remarks: List<Text> }
 
 pub type Narrator {
   pub readonly evening: Evening,
@@ -81,8 +81,9 @@ fn tell(edit company: Company, evening: Evening, told: [Scene], dish: Dish) -> P
   view = Viewpoint { evening, scene, told: ticks, wording }
   Passage {
     at_sink: write(edit company, view, beat.at_sink),
+    // allow(slow-guard): a script is one paragraph, and is checked once for each dish
     scene: write(edit company, view, "{clock.lead_in(ticks.last(), scene.tick)} {beat.action}"),
-    remark: write(edit company, view, remark_on(evening, told, scene)),
+    remarks: remarks_on(evening, told, scene).map(remark => write(edit company, view, remark)),
   }
 }
 
@@ -104,15 +105,17 @@ fn count_explanations(told: [Scene]) -> Int {
   count
 }
 
-fn remark_on(evening: Evening, told: [Scene], scene: Scene) -> Script {
+// Returns a script for each paragraph. A theory is an afterthought, so it has one of its own.
+fn remarks_on(evening: Evening, told: [Scene], scene: Scene) -> List<Script> {
   strand = evening.strand(scene.theme)
-  remarks = suspense.remarks(scene.part, parts_told(told, scene.theme))
-  text = remarks.map(remark => remark.script(strand.plot)).join(" ")
-  if is_explanation(scene, told) {
-    "{suspense.surprise(count_explanations(told))} {text}"
-  } else {
-    text
+  var paragraphs: List<Text> = [""]
+  if is_explanation(scene, told) { paragraphs[0] = suspense.surprise(count_explanations(told)) }
+  for remark in suspense.remarks(scene.part, parts_told(told, scene.theme)) {
+    if remark == :theory { paragraphs.push("") }
+    paragraphs[paragraphs.size - 1].add(" {remark.script(strand.plot)}")
   }
+
+  paragraphs.map(paragraph => Script(paragraph))
 }
 
 fn write(edit company: Company, view: Viewpoint, text: Script) -> Text {

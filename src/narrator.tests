@@ -23,7 +23,7 @@ fn passages(evening: Evening, order: [Dish]) -> List<Passage> {
   told
 }
 
-fn Passage.whole(self) -> Text { "{@at_sink} {@scene} {@remark}" }
+fn Passage.whole(self) -> Text { "{@at_sink} {@scene} {@remarks.join(" ")}" }
 
 // The runs of a script that are outside all of its marks.
 fn fixed_runs(text: Str) -> List<Text> {
@@ -153,19 +153,19 @@ test "a scene is a mystery until its secret is told, and is then explained" (
   for index, passage in passages(evening, order) {
     scene = evening.sink[order[index]]
     plot = evening.strand(scene.theme).plot
+    remark = passage.remarks.join(" ")
     read_so_far = order[..index].map(dish => evening.beat(dish).dish)
     knows_secret = read_so_far.has(plot.secret.dish)
     is_secret = evening.beat(order[index]) == plot.secret
     clues_read = plot.clues.count(clue => read_so_far.has(clue.beat.dish))
-    expect says(passage.remark, plot.omen) == (is_secret and clues_read == 0)
-    expect says(passage.remark, plot.theory)
-      == (not is_secret and not knows_secret and clues_read == 1)
-    expect says(passage.remark, plot.retraction) == (is_secret and clues_read == 2)
+    expect says(remark, plot.omen) == (is_secret and clues_read == 0)
+    expect says(remark, plot.theory) == (not is_secret and not knows_secret and clues_read == 1)
+    expect says(remark, plot.retraction) == (is_secret and clues_read == 2)
     for clue in plot.clues {
       is_this_clue = evening.beat(order[index]) == clue.beat
-      expect says(passage.remark, clue.question) == (is_this_clue and not knows_secret)
-      expect says(passage.remark, clue.recognition) == (is_this_clue and knows_secret)
-      expect says(passage.remark, clue.answer) == (is_secret and read_so_far.has(clue.beat.dish))
+      expect says(remark, clue.question) == (is_this_clue and not knows_secret)
+      expect says(remark, clue.recognition) == (is_this_clue and knows_secret)
+      expect says(remark, clue.answer) == (is_secret and read_so_far.has(clue.beat.dish))
       if is_this_clue and clue.beat.action.cut('(').1 is some(choice) {
         [puzzled, knowing, ..] = choice.split_in(ascii_set("|)")).list() else panic("two wordings")
         expect says(passage.scene, if knows_secret { knowing } else { puzzled })

@@ -88,7 +88,7 @@ fn opening(number: Int, teller: Narrator) -> List<Text> {
 }
 
 fn lines_of(passage: Passage) -> List<Text> {
-  [section_break, ""] + prose([passage.at_sink, passage.scene, passage.remark])
+  [section_break, ""] + prose([passage.at_sink, passage.scene] + passage.remarks)
 }
 
 fn closing(edit teller: Narrator) -> List<Text> { [section_break, ""] + prose(teller.epilogue()) }

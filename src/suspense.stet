@@ -63,6 +63,6 @@ pub fn Remark.script(self, plot: Plot) -> Script {
 pub table surprise(explained_so_far: Int) -> Str {
   0    => "You stop scrubbing. Oh, you think. Oh."
   1    => "Ah."
-  2    => "And there it is."
-  else => "And you thought that you were past being surprised."
+  2    => "There it is."
+  else => "You thought that you were past being surprised."
 }

@@ -129,8 +129,8 @@ const debt = Plot {
         action: """
           <B> [found|had found] (a brown envelope|the rent) under <B.his> napkin, and raised a glass
           to <A>. "Your health." "No," <A> [said|had said], "yours." "I insist." "You always do."
-          The glasses met like stags, with a crack that made <C> duck. <backdrop> By the time the
-          wine was mopped up, the envelope was in <A>'s top pocket.
+          The glasses met like stags, with a crack that woke <C>. <backdrop> By the time the wine
+          was mopped up, the envelope was in <A>'s top pocket.
           """,
       },
       question: """

@@ -23,10 +23,11 @@ const ring = Plot {
         course: :dessert,
         at_sink: "One tine of the fork is bent right back. Nothing you served was that hard.",
         action: """
-          <A> [took|had taken] one look at the six bowls and turned the color of the tablecloth.
-          <A.He> [offered|had offered] to finish anybody's, without waiting for answers. <A.He>
-          <habit> and went through four helpings, (mashing each one flat|feeling for the ring) like
-          a customs officer, until <B> asked if everything was all right. "Starving," said <A>.
+          <A> [took|had taken] one look at six identical bowls of <dessert> and turned the color of
+          the tablecloth. <A.He> [offered|had offered] to finish anybody's, without waiting for
+          answers. <A.He> <habit> and went through four helpings, (mashing each one flat|feeling for
+          the ring) like a customs officer, until <B> asked if everything was all right. "Starving,"
+          said <A>.
           """,
       },
       question: "It was a good <dessert>. It was not that good. What was <A> looking for?",
@@ -54,8 +55,8 @@ const ring = Plot {
     },
   ],
   omen: """
-    You stand quite motionless, holding the saucer. Somewhere in this sink is the rest of that story,
-    and it is your fault.
+    You stand quite motionless, holding the saucer. Somewhere in this sink is the rest of that
+    story, and it is your fault.
     """,
   theory: """
     You lay the fork beside the egg cup and arrive at a theory: <A> lost a false tooth tonight, and

@@ -51,13 +51,13 @@ const birthday = Plot {
           personally.
           """,
         action: """
-          <A> [looked|had looked] at <A.his> helping the way a swimmer looks at the Channel. <A.He>
-          [picked|had picked] up <A.his> fork, admired it, and put it down. <backdrop> When you
-          asked if something was wrong, <A> said that it was perfect, that it was just how
-          (somebody else|<A.his> father) made it, and undid a button under the napkin.
+          <A> [looked|had looked] at (<A.his> helping|<A.his> second dinner) the way a swimmer looks
+          at the Channel. <A.He> [picked|had picked] up <A.his> fork, admired it, and put it down.
+          <backdrop> When you asked if something was wrong, <A> said that it was perfect, that it
+          was just like the other one, and undid a button under the napkin.
           """,
       },
-      question: "You were up at seven for that <roast>. Who is somebody else?",
+      question: "You were up at seven for that <roast>. What other one?",
       recognition: "Two helpings and cake, at five o'clock. You forgive the plate entirely.",
       answer: "There was never anything wrong with your <roast>. There was only nowhere to put it.",
     },
