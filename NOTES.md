@@ -14,3 +14,18 @@
 5. The narrator steps back with "had" when a scene came before the last one, and only then.
 6. A scene is a mystery until I've washed the dish that explains it. The narrator never gives that
    secret away first, and never explains a scene that I haven't read.
+
+## Other rules that a reader would notice
+- A flashback has "had" in its opening sentences, and then relaxes into the simple past.
+- "Again" and "still" refer only to scenes that have been read. A habit that was first shown in an
+  unread scene gets no "again", and a lull in weather that the reader hasn't heard of isn't mentioned.
+- Once a plot's secret is known, its other scenes name what they'd have been vague about, such as
+  "the ring" for "something small". What people do and say stays the same.
+- Every sink has a cracked glass and an untouched plate, though not always for the same reasons.
+- A dish keeps its number until it's washed, and the numbers say nothing about the timeline.
+- Words that fit several dirty dishes get a question, and wash nothing.
+- The end of the input is the same as `quit`. Stopping early gives an ending that names the unsolved
+  dishes, and tells no secrets.
+- The story's last paragraph belongs to the last plot whose three dishes were all washed, if any.
+- `--order` refuses a repeated or unknown dish with exit code 2, before it prints anything.
+- Nothing is saved. Adding a plot, a name or a recipe changes which party a number gives.
