@@ -28,7 +28,7 @@ and timing. To write another, see src/plot.stet and src/script.stet. The tests p
   a scene that you've read.
 - Given which of a plot's scenes you've read, the narrator chooses to wonder until the secret is told,
   and never after. The secret answers just the scenes that came ahead of it, and takes back a wrong
-  guess just when you've read both of them.
+  guess just when both of the plot's other scenes did.
 
 ## What's only tested or checked
 Those proofs are about the narrator's choices. Passing it the right scenes, and turning its choices

@@ -1,8 +1,7 @@
 // What happened at the party. An evening is settled by its number, before any dish is washed.
-import arrays
 import random
 import ./clock { Course, Tick, ticks_per_course }
-import ./guests { Guest, guest_count }
+import ./guests { Guests, guest_count }
 import ./motifs { Backdrop, Habit }
 import ./plot { Beat, Part, Plot }
 import ./themes { Theme }
@@ -15,15 +14,16 @@ pub type Dish = Int where 0 <= it < dish_count
 pub const dishes: List<Dish> = List.filled_by(dish_count, dish => dish)
 
 pub data Scene { theme: Theme, part: Part, tick: Tick }
+pub type Sink = List<Scene> where it.size == dish_count
 pub data Menu { soup: Text, roast: Text, dessert: Text }
 pub data Strand { plot: Plot, detail: Text }
 
 pub type Evening {
-  pub readonly guests: [Guest; guest_count],
+  pub readonly guests: Guests,
   pub readonly menu: Menu,
-  strands: [Strand; 4],                       // by theme
-  pub readonly sink: [Scene; dish_count],     // shuffled, so that it says nothing of the timeline
-  pub readonly habits: [Habit; guest_count],  // by seat
+  strands: List<Strand>,             // by theme
+  pub readonly sink: Sink,           // shuffled, so that it says nothing of the timeline
+  pub readonly habits: List<Habit>,  // by seat
   pub readonly backdrops: [Backdrop; 2],
 }
 
@@ -40,8 +40,8 @@ pub fn Evening.new(number: Int) -> Evening {
     dessert: pick(edit rng, desserts),
   }
 
-  strands: [Strand; 4] = arrays.filled_by(index => {
-    plot = pick(edit rng, Theme.all[index].plots())
+  strands = Theme.all.map(theme => {
+    plot = pick(edit rng, theme.plots())
     Strand { detail: pick(edit rng, plot.details), plot }
   })
 
@@ -52,7 +52,7 @@ pub fn Evening.new(number: Int) -> Evening {
     menu,
     habits: deal_habits(edit rng, scenes_with("<habit>", scenes, strands)),
     backdrops: deal_backdrops(edit rng, scenes_with("<backdrop>", scenes, strands)),
-    sink: arrays.filled_by(dish => scenes[dish]),
+    sink: scenes,
     strands,
   }
 }
@@ -87,9 +87,9 @@ fn scenes_with(mark: Str, scenes: [Scene], strands: [Strand]) -> List<Scene> {
   scenes.filter(scene => strands[Int(scene.theme)].plot.beat(scene.part).action.contains(mark))
 }
 
-fn deal_habits(edit rng: random.Rng, scenes: [Scene]) -> [Habit; guest_count] {
+fn deal_habits(edit rng: random.Rng, scenes: [Scene]) -> List<Habit> {
   gestures = rng.sample(motifs.gestures, guest_count)
-  arrays.filled_by(seat => Habit {
+  List.filled_by(guest_count, seat => Habit {
     gesture: gestures[seat],
     ticks: scenes.filter(scene => scene.theme.a == seat).map(scene => scene.tick),
   })

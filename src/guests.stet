@@ -1,6 +1,5 @@
 // Who came to dinner, and who the reader has met. A guest's name is private to this module, so the
 // only way to get it into the story is `Company.mention`, which introduces them if it has to.
-import arrays
 import random
 
 pub const guest_count = 5
@@ -14,6 +13,7 @@ pub table Pronouns | subject: Str | object: Str | possessive: Str {
 }
 
 pub type Guest { name: Text, pronouns: Pronouns, description: Text }
+pub type Guests = List<Guest> where it.size == guest_count  // by seat
 
 const women: List<Text> = [
   "Ines", "Marguerite", "Priya", "Odile", "Hana", "Winifred", "Zadie", "Noor",
@@ -37,11 +37,11 @@ const descriptions: List<Text> = [
   "the other survivor of your pottery class",
 ]
 
-pub fn invite(edit rng: random.Rng) -> [Guest; guest_count] {
+pub fn invite(edit rng: random.Rng) -> Guests {
   everyone = women.map(name => (name, Pronouns.she)) + men.map(name => (name, Pronouns.he))
   people = rng.sample(everyone, guest_count)
   described = rng.sample(descriptions, guest_count)
-  arrays.filled_by(seat => {
+  List.filled_by(guest_count, seat => {
     Guest { name: people[seat].0, pronouns: people[seat].1, description: described[seat] }
   })
 }
@@ -49,7 +49,7 @@ pub fn invite(edit rng: random.Rng) -> [Guest; guest_count] {
 type Mention { seat: Seat, text: Text }
 
 // The guests, with every mention of them that the story has made so far.
-pub type Company { guests: [Guest; guest_count], mentions: List<Mention> = [] }
+pub type Company { guests: Guests, mentions: List<Mention> = [] }
   // The first mention of a guest is an introduction, and every later one is just their name.
   claim every index, mention in @mentions {
     mention.text
@@ -60,7 +60,7 @@ pub type Company { guests: [Guest; guest_count], mentions: List<Mention> = [] }
       }
   }
 
-pub fn Company.new(take guests: [Guest; guest_count]) -> Company {
+pub fn Company.new(take guests: Guests) -> Company {
   claim every seat: Seat { not result.has_met(seat) }
 
   Company { guests }

@@ -1,4 +1,4 @@
-fn guests_for(seed: u32) -> [Guest; guest_count] {
+fn guests_for(seed: u32) -> Guests {
   var rng = random.new(seed)
   invite(edit rng)
 }
