@@ -44,3 +44,32 @@ test "the words for every step say which way it goes, and how far" {
     }
   }
 }
+
+test "every opening gives the time on the clock" {
+  hours = [("seven", 7), ("eight", 8), ("nine", 9), ("ten", 10), ("eleven", 11)]
+  forms = [
+    ("twenty to _", -20),
+    ("ten to _", -10),
+    ("_ o'clock", 0),
+    ("ten past _", 10),
+    ("twenty past _", 20),
+    ("half past _", 30),
+  ]
+  for tick in 0..tick_count {
+    expect hours.any(((name, hour)) => forms.any(((form, minutes)) => {
+      hour * 60 + minutes == 7 * 60 + 30 + tick * 10
+        and lead_in(none, tick).starts_with("At {form.replace("_", name)}, ")
+    }))
+  }
+}
+
+test "every lead-in names the course that the scene is in" {
+  courses = ["drinks", "soup", "<roast>", "dessert", "coffee", "breaking up"]
+  for to in 0..tick_count {
+    expect courses.filter(course => lead_in(none, to).contains(course)) == [courses[to / 4]]
+    for from in 0..tick_count {
+      if from == to { continue }
+      expect courses.filter(course => lead_in(from, to).contains(course)) == [courses[to / 4]]
+    }
+  }
+}

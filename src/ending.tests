@@ -1,10 +1,5 @@
+import ./model { dish_of }
 import ./plot { Part }
-import ./themes { Theme }
-
-fn dish_of(evening: Evening, theme: Theme, part: Part) -> Dish {
-  evening.sink.find_where(scene => scene.theme == theme and scene.part == part)
-    else panic("every part is in the sink")
-}
 
 test "going to bed early names the mysteries that are left, and no others" (number: Int) {
   party = Evening(number)

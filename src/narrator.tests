@@ -1,18 +1,11 @@
 // These tests read the finished prose, as a reader would, and hold it against the evening.
-import random
-import ./evening { dish_count }
+import ./model { Model, dish_of, shuffled }
 import ./motifs
 
 const names: List<Text> = [
   "Ines", "Marguerite", "Priya", "Odile", "Hana", "Winifred", "Zadie", "Noor",
   "Tobias", "Anselm", "Kwame", "Lorcan", "Dmitri", "Felix", "Ravi", "Gus",
 ]
-
-fn shuffled(seed: Int) -> List<Dish> {
-  var order: List<Dish> = List.filled_by(dish_count, dish => dish), rng = random.new(seed)
-  rng.shuffle(edit order)
-  order
-}
 
 fn passages(evening: Evening, order: [Dish]) -> List<Passage> {
   var narrator = Narrator(evening), told = List<Passage>()
@@ -67,6 +60,35 @@ test "each scene has the same events in any two orders" (number: Int, one: Int, 
       for run in fixed_runs(evening.beat(dish).action).filter(run => not run.is_empty()) {
         rest = rest.cut_text(run).1 else panic("{run} is missing from {passage.scene}")
       }
+    }
+  }
+}
+
+fn expect_same_as_model(evening: Evening, order: [Dish]) {
+  var plain = Model(evening)
+  for index, passage in passages(evening, order) {
+    expect [passage.at_sink, passage.scene] == plain.wash(order[index])
+  }
+}
+
+test "the story is the plain model's, word for word" (number: Int, seed: Int) {
+  expect_same_as_model(Evening(number), shuffled(seed))
+}
+
+// Each plot comes first, when no guest has been met, and last, when they all have.
+test "every plot is told as the model tells it, in every order of its dishes" {
+  theme = each(Theme.all)
+  plot = theme.plots()[each(0..theme.plots().size)]
+  var number = 0
+  while Evening(number).strand(theme).plot != plot { number += 1 }
+  evening = Evening(number)
+  rest = shuffled(number).filter(dish => evening.sink[dish].theme != theme)
+  for first in Part.all {
+    others = Part.all.filter(part => part != first)
+    for parts in [[first] + others, [first] + others.reversed()] {
+      dishes = parts.map(part => dish_of(evening, theme, part))
+      expect_same_as_model(evening, dishes)
+      expect_same_as_model(evening, rest + dishes)
     }
   }
 }

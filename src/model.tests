@@ -1,0 +1,141 @@
+// A slow, plain narrator, which the tests hold the real one to, word for word. It works from the
+// evening's facts and the rules in NOTES.md. Keep it from calling the code that it checks, or one
+// slip would change both. The exception is `clock.lead_in`, which is tested for every step.
+import random
+import ./clock { Tick }
+import ./evening { Dish, Evening, dish_count }
+import ./guests { Company, Seat, guest_count }
+import ./motifs { Backdrop }
+import ./plot { Part }
+import ./themes { Theme }
+
+pub fn shuffled(seed: Int) -> List<Dish> {
+  var order: List<Dish> = List.filled_by(dish_count, dish => dish), rng = random.new(seed)
+  rng.shuffle(edit order)
+  order
+}
+
+pub fn dish_of(evening: Evening, theme: Theme, part: Part) -> Dish {
+  evening.sink.find_where(scene => scene.theme == theme and scene.part == part)
+    else panic("every part is in the sink")
+}
+
+pub data Person { name: Text, introduction: Text, is_woman: Bool }
+
+// A guest's fields are private, so this asks a company of its own about them.
+pub fn people_at(evening: Evening) -> List<Person> {
+  var company = Company(evening.guests)
+  List.filled_by(guest_count, seat => {
+    introduction = company.mention(seat)
+    Person { introduction, name: company.mention(seat), is_woman: company.pronouns(seat) == :she }
+  })
+}
+
+pub type Model {
+  evening: Evening,
+  people: List<Person>,
+  washed: List<Dish> = [],
+  met: List<Seat> = [],
+}
+
+pub fn Model.new(take evening: Evening) -> Model { Model { people: people_at(evening), evening } }
+
+// Returns the dish's paragraphs: how it looks, and then its scene.
+pub fn Model.wash(edit self, dish: Dish) -> List<Text> {
+  scene = @evening.sink[dish]
+  beat = @evening.beat(dish)
+  last = @washed.last().map(other => @evening.sink[other].tick)
+  action = keep_one(
+    keep_one(beat.action, '[', ']', second: last is some(then) and then > scene.tick),
+    '(',
+    ')',
+    second: @has_read(scene.theme, :secret),
+  )
+
+  scripts = [
+    Text(beat.at_sink),
+    "{clock.lead_in(last, scene.tick)} {action}"
+      .replace("<habit>", @habit(scene.theme.a, scene.tick))
+      .replace("<backdrop>", @backdrop(scene.tick)),
+  ]
+
+  paragraphs = scripts.map(script => @fill_in(scene.theme, script))
+  @washed.push(dish)
+  paragraphs
+}
+
+fn Model.has_read(self, theme: Theme, part: Part) -> Bool {
+  @washed.has(dish_of(@evening, theme, part))
+}
+
+// Keeps one wording from each pair between these brackets.
+fn keep_one(script: Str, open: Ascii, close: Ascii, second: Bool) -> Text {
+  (before, some(rest)) = script.cut(open) else return script
+  (pair, some(after)) = rest.cut(close) else panic("a bracket is closed")
+  (one, some(other)) = pair.cut('|') else panic("a pair has two wordings")
+  "{before}{if second { other } else { one }}{keep_one(after, open, close, second)}"
+}
+
+// The times at which the reader has seen a scene with this mark.
+fn Model.times_read(self, mark: Str) -> List<Tick> {
+  @washed
+    .filter(dish => @evening.beat(dish).action.contains(mark))
+    .map(dish => @evening.sink[dish].tick)
+}
+
+fn Model.habit(self, seat: Seat, now: Tick) -> Text {
+  own_scenes = @evening.sink.filter(scene => scene.theme.a == seat).map(scene => scene.tick)
+  seen = @times_read("<habit>").filter(then => own_scenes.has(then))
+  gesture = @evening.habits[seat].gesture
+  if seen.is_empty() { return gesture }
+  if seen.any(then => then < now) { "{gesture} again" } else { "{gesture}, not for the last time," }
+}
+
+fn Model.backdrop(self, now: Tick) -> Text {
+  backdrop = @evening.backdrops.first_where(each => each.noticed.has(now)) else return ""
+  seen =
+    @times_read("<backdrop>").filter(then => backdrop.noticed.has(then) and backdrop.is_on[then])
+  kind = backdrop.kind
+  latest_before = seen.filter(then => then < now).max()
+  soonest_after = seen.filter(then => then > now).min()
+  match (backdrop.is_on[now], latest_before, soonest_after) {
+    (true, some(then), _) if is_one_spell(backdrop, then, now) =>
+      "{kind.subject} was still {kind.doing}."
+    (true, some(_), _) => "{kind.subject} was {kind.doing} again."
+    (true, none, some(then)) if is_one_spell(backdrop, now, then) =>
+      "{kind.subject} was already {kind.doing}."
+    (true, none, some(_)) => "{kind.subject} was {kind.doing}, not for the last time."
+    (true, none, none) => kind.first
+    (false, some(_), _) => "{kind.subject} had {kind.ended}."
+    (false, none, some(_)) if backdrop.is_on.find(true) is some(start) and start > now =>
+      "{kind.subject} had not yet {kind.begun}."
+    (false, none, _) => ""
+  }
+}
+
+fn is_one_spell(backdrop: Backdrop, from: Tick, to: Tick) -> Bool {
+  backdrop.is_on[from..to + 1].all(is_on => is_on)
+}
+
+// Fills in who and what. Nothing here depends on the order, but for where a guest is introduced.
+fn Model.fill_in(edit self, theme: Theme, script: Str) -> Text {
+  var text = script
+    .replace("<soup>", @evening.menu.soup)
+    .replace("<roast>", @evening.menu.roast)
+    .replace("<dessert>", @evening.menu.dessert)
+    .replace("<detail>", @evening.strand(theme).detail)
+  for (letter, seat) in [("A", theme.a), ("B", theme.b), ("C", theme.c)] {
+    person = @people[seat]
+    if not @met.has(seat) and text.cut_text("<{letter}>") is (before, some(after)) {
+      text = "{before}{person.introduction}{after}"
+      @met.push(seat)
+    }
+
+    text = text.replace("<{letter}>", person.name)
+    for (his, hers) in [("he", "she"), ("He", "She"), ("him", "her"), ("his", "her")] {
+      text = text.replace("<{letter}.{his}>", if person.is_woman { hers } else { his })
+    }
+  }
+
+  text.words().list().join(" ").replace(",,", ",").replace(",.", ".")
+}
