@@ -163,6 +163,53 @@ test "every 'again' and 'still' in the prose is true of the timeline" (number: I
   }
 }
 
+// The times of the scenes in which the reader has seen one of these phrases.
+fn times_seen(seen: [(Tick, Text)], phrases: [Text]) -> List<Tick> {
+  seen.filter(((_, prose)) => phrases.any(phrase => prose.contains(phrase))).map(scene => scene.0)
+}
+
+test "'already', 'not yet' and the like are true, and only of what's been read" (
+  number: Int,
+  seed: Int,
+) {
+  evening = Evening(number)
+  order = shuffled(seed)
+  var seen = List<(Tick, Text)>()
+  for index, passage in passages(evening, order) {
+    now = evening.sink[order[index]].tick
+    prose = passage.scene
+    for gesture in gestures() {
+      if prose.contains("{gesture}, not for the last time") {
+        expect times_seen(seen, [gesture]).any(then => then > now)
+      }
+    }
+
+    for backdrop in evening.backdrops {
+      kind = backdrop.kind
+      is_on = backdrop.is_on
+      showings = times_seen(seen, [kind.first, "{kind.subject} was "])
+      if prose.contains(kind.first) { expect is_on[now] and showings.is_empty() }
+      if prose.contains("{kind.subject} was already ") {
+        expect showings.any(then => then > now and not is_on[now..then + 1].has(false))
+      }
+
+      if prose.contains("{kind.subject} was {kind.doing}, not for the last time") {
+        expect is_on[now] and showings.any(then => then > now and is_on[now..then].has(false))
+      }
+
+      if prose.contains("{kind.subject} had not yet ") {
+        expect not is_on[..now + 1].has(true) and showings.any(then => then > now)
+      }
+
+      if prose.contains("{kind.subject} had {kind.ended}") {
+        expect not is_on[now] and showings.any(then => then < now)
+      }
+    }
+
+    seen.push((now, prose))
+  }
+}
+
 // Whether the prose has all of a script's own words.
 fn says(prose: Str, text: Script) -> Bool { fixed_runs(text).all(run => prose.contains(run)) }
 
