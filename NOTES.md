@@ -21,6 +21,8 @@
   unread scene gets no "again", and a lull in weather that the reader hasn't heard of isn't mentioned.
 - Once a plot's secret is known, its other scenes name what they'd have been vague about, such as
   "the ring" for "something small". What people do and say stays the same.
+- The narrator is surprised only by a secret that explains a scene you've read, and each surprise in
+  an evening is milder than the last.
 - Every sink has a cracked glass and an untouched plate, though not always for the same reasons.
 - A dish keeps its number until it's washed, and the numbers say nothing about the timeline.
 - Words that fit several dirty dishes get a question, and wash nothing.

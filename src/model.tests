@@ -3,7 +3,7 @@
 // slip would change both. The exception is `clock.lead_in`, which is tested for every step.
 import random
 import ./clock { Tick }
-import ./evening { Dish, Evening, dish_count }
+import ./evening { Dish, Evening, Scene, dish_count }
 import ./guests { Company, Seat, guest_count }
 import ./motifs { Backdrop }
 import ./plot { Part }
@@ -31,41 +31,69 @@ pub fn people_at(evening: Evening) -> List<Person> {
   })
 }
 
+pub const surprises: List<Text> = [
+  "You stop scrubbing. Oh, you think. Oh.",
+  "Ah.",
+  "There it is.",
+  "You thought that you were past being surprised.",
+]
+
 pub type Model {
   evening: Evening,
   people: List<Person>,
   washed: List<Dish> = [],
   met: List<Seat> = [],
+  surprises_left: List<Text> = surprises,
 }
 
 pub fn Model.new(take evening: Evening) -> Model { Model { people: people_at(evening), evening } }
 
-// Returns the dish's paragraphs: how it looks, and then its scene.
+// Returns the dish's paragraphs: how it looks, its scene, and what the narrator makes of that.
 pub fn Model.wash(edit self, dish: Dish) -> List<Text> {
   scene = @evening.sink[dish]
   beat = @evening.beat(dish)
   last = @washed.last().map(other => @evening.sink[other].tick)
-  action = keep_one(
-    keep_one(beat.action, '[', ']', second: last is some(then) and then > scene.tick),
-    '(',
-    ')',
-    second: @has_read(scene.theme, :secret),
-  )
-
-  scripts = [
+  in_tense = keep_one(beat.action, '[', ']', second: last is some(then) and then > scene.tick)
+  action = keep_one(in_tense, '(', ')', second: @has_read(scene.theme, :secret))
+  scripts: List<Text> = [
     Text(beat.at_sink),
     "{clock.lead_in(last, scene.tick)} {action}"
       .replace("<habit>", @habit(scene.theme.a, scene.tick))
       .replace("<backdrop>", @backdrop(scene.tick)),
   ]
 
-  paragraphs = scripts.map(script => @fill_in(scene.theme, script))
+  remarks = if scene.part == :secret { @explain(scene.theme) } else { @react(scene) }
+  paragraphs = (scripts + remarks).map(script => @fill_in(scene.theme, script))
   @washed.push(dish)
   paragraphs
 }
 
 fn Model.has_read(self, theme: Theme, part: Part) -> Bool {
   @washed.has(dish_of(@evening, theme, part))
+}
+
+// What follows a clue.
+fn Model.react(self, scene: Scene) -> List<Text> {
+  plot = @evening.strand(scene.theme).plot
+  clue = plot.clues[if scene.part == :first_clue { 0 } else { 1 }]
+  if @has_read(scene.theme, :secret) { return [clue.recognition] }
+  if @has_read(scene.theme, :first_clue) or @has_read(scene.theme, :second_clue) {
+    return [clue.question, plot.theory]
+  }
+
+  [clue.question]
+}
+
+// What follows a secret. The clues are answered in the order that they were read.
+fn Model.explain(edit self, theme: Theme) -> List<Text> {
+  plot = @evening.strand(theme).plot
+  answers: List<Text> = @washed.flat_map(dish => {
+    plot.clues.filter(clue => clue.beat == @evening.beat(dish)).map(clue => Text(clue.answer))
+  })
+
+  if answers.is_empty() { return [plot.omen] }
+  surprise = @surprises_left.remove(0)
+  ["{surprise} {if answers.size == 2 { plot.retraction } else { "" }} {answers.join(" ")}"]
 }
 
 // Keeps one wording from each pair between these brackets.

@@ -1,5 +1,5 @@
 // These tests read the finished prose, as a reader would, and hold it against the evening.
-import ./model { Model, dish_of, shuffled }
+import ./model { Model, dish_of, shuffled, surprises }
 import ./motifs
 
 const names: List<Text> = [
@@ -67,7 +67,7 @@ test "each scene has the same events in any two orders" (number: Int, one: Int, 
 fn expect_same_as_model(evening: Evening, order: [Dish]) {
   var plain = Model(evening)
   for index, passage in passages(evening, order) {
-    expect [passage.at_sink, passage.scene] == plain.wash(order[index])
+    expect [passage.at_sink, passage.scene] + passage.remarks == plain.wash(order[index])
   }
 }
 
@@ -242,6 +242,32 @@ test "a scene is a mystery until its secret is told, and is then explained" (
       }
     }
   }
+}
+
+// Washes each plot in turn, with its parts in this order, and returns where each surprise came.
+fn surprised_at(parts: List<Part>) -> List<(Int, Text)> {
+  evening = Evening(7)
+  order = Theme.all.flat_map(theme => parts.map(part => dish_of(evening, theme, part)))
+  var found = List<(Int, Text)>()
+  for index, passage in passages(evening, order) {
+    for surprise in surprises {
+      if passage.whole().contains(surprise) { found.push((index, surprise)) }
+    }
+  }
+
+  found
+}
+
+test "only a secret that explains something is a surprise, and each is milder than the last" {
+  expect surprised_at([:first_clue, :second_clue]) == []
+  expect surprised_at([:secret, :first_clue, :second_clue]) == []
+  expect surprised_at([:first_clue, :second_clue, :secret]).map(found => found.0) == [2, 5, 8, 11]
+  expect surprised_at([:second_clue, :secret, :first_clue]) == [
+    (1, "You stop scrubbing. Oh, you think. Oh."),
+    (4, "Ah."),
+    (7, "There it is."),
+    (10, "You thought that you were past being surprised."),
+  ]
 }
 
 test "the prose has no marks or stray punctuation left in it" (number: Int, seed: Int) {
