@@ -4,6 +4,9 @@
 // A script never says when it happened, or that something happened again. The narrator adds those
 // words, from the timeline. The opening sentences of an action have both tenses, and the rest are
 // in the simple past, as a flashback's usually are.
+//
+// Two wordings have to describe the same event. themes.tests knows the irregular verbs, and lists
+// each pair that depends on the secret, so a new one has to be added there.
 import ./clock { Course }
 import ./script { Script }
 

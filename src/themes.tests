@@ -97,3 +97,100 @@ test "a plot's scenes are in three different courses" {
     expect Set.of(Part.all.map(part => plot.beat(part).course)).size == 3
   }
 }
+
+// A script's two wordings of something, and all of the script that leads up to them.
+data Pair { lead_up: Text, first: Text, second: Text }
+
+fn pairs_in(script: Script, open: Ascii, close: Ascii) -> List<Pair> {
+  parts = script.replace("\n", " ").split(open).map(part => Text(part))
+  List.filled_by(parts.size - 1, index => {
+    (first, some(second)) = parts[index + 1].cut(close).0.cut('|') else panic("it's well formed")
+    Pair { lead_up: parts[..index + 1].join("{Char(open)}"), first, second }
+  })
+}
+
+test "only an action has two wordings, and never of who's there or what they say" {
+  for plot in all_plots() {
+    expect not (remarks(plot).join(" ") + plot.details.join(" ")).contains("|")
+    expect pairs_in(plot.secret.action, '(', ')') == []
+    for action in actions(plot) {
+      for pair in pairs_in(action, '[', ']') + pairs_in(action, '(', ')') {
+        expect pair.lead_up.count("\"") % 2 == 0
+        expect not (pair.first + pair.second).replace("<A.his>", "").contains("<")
+      }
+    }
+  }
+}
+
+table participle(past: Str) -> Str? {
+  "began" => "begun"
+  "came"  => "come"
+  "chose" => "chosen"
+  "did"   => "done"
+  "rang"  => "rung"
+  "rose"  => "risen"
+  "took"  => "taken"
+  "was"   => "been"
+  "went"  => "gone"
+  "wrote" => "written"
+  else    => if is_own_participle(past) { past } else { none }
+}
+
+fn is_own_participle(past: Str) -> Bool {
+  (past.ends_with("ed") and not past.contains(" "))
+    or past is "cut" | "found" | "let" | "said" | "sat" | "shut" | "stood" | "thought" | "told"
+}
+
+test "both tenses have the same verb" {
+  for action in all_plots().flat_map(plot => actions(plot)) {
+    for pair in pairs_in(action, '[', ']') {
+      expect participle(pair.first) == pair.second.trim_prefix("had ")
+
+      // A verb can share the "had" of an earlier one in its sentence.
+      [.., sentence] =
+        pair.lead_up.split_text(". ").map(part => Text(part)) else panic("it has one")
+      expect pair.second.starts_with("had ") or sentence.contains("|had ")
+    }
+  }
+}
+
+// No test can tell whether two phrases mean the same event. Each of these pairs has been read in
+// its scene, and found to describe one thing or deed, first without the secret and then with it.
+// Read a new or changed pair in the same way before you list it.
+const proofread_pairs: List<(Text, Text, Text)> = [
+  ("bent fork", "mashing each one flat", "feeling for the ring"),
+  ("egg cup", "something small", "the ring"),
+  ("bowl of olives", "diplomats", "bad actors"),
+  ("carving knife", "strangers", "newlyweds"),
+  ("pair of soup spoons", "gently", "as one speaks of the dead"),
+  ("ladle", "very carefully", "like people leaving a lawyer's office"),
+  ("waxy butter dish", "very gently", "as gently as if the old man could feel it"),
+  ("untouched plate", "<A.his> helping", "<A.his> second dinner"),
+  ("untouched plate", "for a long time", "like somebody packing"),
+  ("sugar bowl", "lightly", "who would be allowed one suitcase"),
+  ("untouched plate", "one foot", "the valuable foot"),
+  ("mustard pot", "a peculiar smile", "the smile of somebody who has nothing smaller"),
+  ("muddy saucer", "nothing at all", "every shadow with ears"),
+  ("cream jug", "a lumpy coat", "a coat full of cat"),
+  ("gravy boat", "something small and blue", "a small blue souvenir of the floor"),
+  ("chewed teaspoon", "lemon or possibly pine", "what you now know to be floor polish"),
+  ("chipped carafe", "something under the table", "the tube of glue"),
+  ("good coffee pot", "like a rescued child", "to spare the glue"),
+  ("cracked glass", "politely", "at the details of <A.his> own life"),
+  ("breadboard", "the thing", "the rent money"),
+  ("cracked glass", "a brown envelope", "the rent"),
+  ("cracked glass", "an odd glitter", "the glitter of revenge"),
+  ("dusty wine bottle", "rather slowly", "making it up a word at a time"),
+]
+
+test "every wording that depends on the secret has been proofread" {
+  var found = List<(Text, Text, Text)>()
+  for clue in all_plots().flat_map(plot => copy plot.clues[..]) {
+    for pair in pairs_in(clue.beat.action, '(', ')') {
+      found.push((clue.beat.dish, pair.first, pair.second))
+    }
+  }
+
+  expect found.filter(pair => not proofread_pairs.has(pair)) == []
+  expect proofread_pairs.filter(pair => not found.has(pair)) == []
+}

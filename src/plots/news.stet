@@ -101,7 +101,7 @@ const posting = Plot {
           """,
         action: """
           <A> [let|had let] a full plate go cold. <A.He> [looked|had looked] instead at each of you
-          in turn, for a long time, (until people began to check their teeth|like somebody packing),
+          in turn, (for a long time|like somebody packing), until people began to check their teeth,
           and then at the lampshade. <B> asked if it was the gravy. <A> <habit> and said no, it was
           wonderful gravy, it was the best gravy in the world, and had to stop talking.
           """,
@@ -193,8 +193,9 @@ const lottery = Plot {
         action: """
           <A> [limped|had limped] around your kitchen, studying the stain on the ceiling, and
           [wrote|written] something down. Then <A.he> [went|had gone] to <C> and borrowed the bus
-          fare, (with a peculiar smile|having nothing smaller). <backdrop> <C> said that there was
-          no hurry about paying it back. "I'll remember that you said that," said <A>.
+          fare, with (a peculiar smile|the smile of somebody who has nothing smaller). <backdrop>
+          <C> said that there was no hurry about paying it back. "I'll remember that you said that,"
+          said <A>.
           """,
       },
       question: "What about the roof? And since when does <A> limp?",
