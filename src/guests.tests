@@ -21,3 +21,7 @@ test "a guest is introduced once, and then goes by name" {
   expect company.mention(3) == "Gus"
   expect company.pronouns(0).subject == "she"
 }
+
+test "a guest's pronouns go with their name" (seed: u32) {
+  for guest in guests_for(seed) { expect (guest.pronouns == :she) == women.has(guest.name) }
+}

@@ -1,4 +1,5 @@
 // These tests proofread every plot, for what the narrator takes for granted about a script.
+import ./motifs
 import ./plot { Part }
 import ./script { Piece, Script, Wording, pieces_of, wordings }
 
@@ -13,8 +14,9 @@ fn remarks(plot: Plot) -> List<Script> {
     + [plot.omen, plot.theory, plot.retraction, plot.afterword]
 }
 
+// "He" and "her" count, since the narrator panics at a pronoun for a guest who hasn't been met.
 fn named_in(script: Script) -> List<Role> {
-  Role.all.filter(role => pieces_of(script, Wording {}).has(:name(role)))
+  Role.all.filter(role => script.contains("<{role.name.upper_ascii()}"))
 }
 
 // The text in lower case, with one space before and after each word, and no punctuation.
@@ -23,14 +25,19 @@ fn spaced_words(text: Str) -> Text {
   " {letters.filter(word => not word.is_empty()).join(" ")} "
 }
 
-test "scripts leave the words about time to the narrator" {
-  reserved = [
+fn time_words_in(text: Str) -> List<Text> {
+  reserved: List<Text> = [
     "earlier", "later", "again", "still", "already", "yet", "before", "after", "afterward",
     "meanwhile", "no longer", "anymore", "once more", "first time", "last time",
   ]
+  words = spaced_words(text)
+  reserved.filter(word => words.contains(" {word} "))
+}
+
+test "scripts leave the words about time to the narrator" {
   for plot in all_plots() {
-    text = spaced_words((actions(plot) + remarks(plot)).join(" ") + " " + plot.details.join(" "))
-    expect reserved.filter(word => text.contains(" {word} ")) == []
+    text = (actions(plot) + remarks(plot)).join(" ") + " " + plot.details.join(" ")
+    expect time_words_in(text) == []
   }
 }
 
@@ -83,12 +90,29 @@ test "a remark only speaks of guests from the scenes that must have been told" {
   }
 }
 
+test "a gesture speaks only of its own guest, and leaves the words about time to the narrator" {
+  for gesture in motifs.gestures {
+    expect not gesture.replace("<A.his>", "").chars.any(char => char is '<' | '[' | '(')
+    expect time_words_in(gesture) == []
+  }
+}
+
 test "each plot shows A's habit twice and a backdrop twice, and only in its actions" {
   for plot in all_plots() {
     for mark in ["<habit>", "<backdrop>"] {
       expect actions(plot).map(action => action.count(mark)).sorted() == [0, 1, 1]
       expect remarks(plot).all(remark => not remark.contains(mark))
     }
+  }
+}
+
+test "a plot's roles go to three different guests, and every guest has a leading one" {
+  for theme in Theme.all { expect Set.of([theme.a, theme.b, theme.c]).size == 3 }
+  expect Set.of(Theme.all.map(theme => theme.a)).size == Theme.all.size
+  expect Set.of(Theme.all.flat_map(theme => [theme.a, theme.b])).size == guests.guest_count
+  for plot in all_plots() {
+    cast = actions(plot).flat_map(action => named_in(action))
+    expect cast.has(:a) and cast.has(:b)
   }
 }
 
