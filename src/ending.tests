@@ -1,4 +1,4 @@
-import ./model { dish_of }
+import ./model { dish_of, shuffled }
 import ./plot { Part }
 
 test "going to bed early names the mysteries that are left, and no others" (number: Int) {
@@ -12,6 +12,44 @@ test "going to bed early names the mysteries that are left, and no others" (numb
   expect summary(party, [glass, plate]).ends_with("over the cracked glass and the untouched plate.")
   expect summary(party, [glass, plate, grudge]).ends_with("awake over the untouched plate.")
   expect summary(party, [grudge, glass]).contains("You have no questions")
+}
+
+test "wherever the reader stops, the ending has the unsolved dishes and nothing else" (
+  number: Int,
+  seed: Int,
+) {
+  party = Evening(number)
+  for count in 1..dish_count {
+    told = shuffled(seed).first_items(count).map(dish => dish)
+    unsolved = told.filter(dish => not told.has(dish_of(party, party.sink[dish].theme, :secret)))
+    names = unsolved.map(dish => "the {party.beat(dish).dish}").join(", ")
+    expect summary(party, told).replace(" and the ", ", the ")
+      == "You leave {if count == 11 { "the last dish" } else { "the rest" }} to soak. "
+        + if unsolved.is_empty() {
+          "You have no questions, and would like to keep it that way."
+        } else {
+          "You will lie awake over {names}."
+        }
+  }
+}
+
+// How the verdict begins, if this many clues are washed first, then the secrets, and then the rest.
+fn verdict_after(mysteries: Int) -> Text {
+  party = Evening(7)
+  secrets = evening.dishes.filter(dish => party.sink[dish].part == :secret)
+  clues = evening.dishes.filter(dish => not secrets.has(dish))
+  ending = summary(party, clues[..mysteries] + secrets + clues[mysteries..])
+  ending.trim_prefix("The sink is empty. ").words().list()[..4].join(" ")
+}
+
+test verdict_after {
+  0 => "You knew the reason"
+  1 => "Mostly you knew more"
+  3 => "Mostly you knew more"
+  4 => "Some of it you"
+  5 => "Some of it you"
+  6 => "You have been the"
+  8 => "You have been the"
 }
 
 test "the ending knows how the sink was emptied" (number: Int) {

@@ -9,6 +9,9 @@ import ./motifs { Backdrop }
 import ./plot { Part }
 import ./themes { Theme }
 
+// How many dishes a reader washes before going to bed.
+pub type Stamina = Int where 0 <= it <= dish_count
+
 pub fn shuffled(seed: Int) -> List<Dish> {
   var order: List<Dish> = List.filled_by(dish_count, dish => dish), rng = random.new(seed)
   rng.shuffle(edit order)
@@ -66,6 +69,18 @@ pub fn Model.wash(edit self, dish: Dish) -> List<Text> {
   paragraphs = (scripts + remarks).map(script => @fill_in(scene.theme, script))
   @washed.push(dish)
   paragraphs
+}
+
+// The afterword of the plot that was finished last, if any was.
+pub fn Model.afterword(edit self) -> List<Text> {
+  for dish in @washed.reversed() {
+    theme = @evening.sink[dish].theme
+    if Part.all.all(part => @has_read(theme, part)) {
+      return [@fill_in(theme, @evening.strand(theme).plot.afterword)]
+    }
+  }
+
+  []
 }
 
 fn Model.has_read(self, theme: Theme, part: Part) -> Bool {

@@ -1,5 +1,5 @@
 // These tests read the finished prose, as a reader would, and hold it against the evening.
-import ./model { Model, dish_of, shuffled, surprises }
+import ./model { Model, Stamina, dish_of, shuffled, surprises }
 import ./motifs
 
 const names: List<Text> = [
@@ -65,14 +65,18 @@ test "each scene has the same events in any two orders" (number: Int, one: Int, 
 }
 
 fn expect_same_as_model(evening: Evening, order: [Dish]) {
-  var plain = Model(evening)
-  for index, passage in passages(evening, order) {
-    expect [passage.at_sink, passage.scene] + passage.remarks == plain.wash(order[index])
+  var narrator = Narrator(evening), plain = Model(evening)
+  for dish in order {
+    passage = narrator.wash(dish) else panic("the dishes are all different")
+    expect [passage.at_sink, passage.scene] + passage.remarks == plain.wash(dish)
   }
+
+  expect narrator.epilogue() == [ending.summary(evening, order)] + plain.afterword()
 }
 
-test "the story is the plain model's, word for word" (number: Int, seed: Int) {
+test "the story is the plain model's, word for word" (number: Int, seed: Int, stamina: Stamina) {
   expect_same_as_model(Evening(number), shuffled(seed))
+  expect_same_as_model(Evening(number), shuffled(seed)[..stamina])
 }
 
 // Each plot comes first, when no guest has been met, and last, when they all have.
