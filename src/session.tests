@@ -1,0 +1,94 @@
+// These tests read what a session prints, and hold it to the plain model.
+import ./ending
+import ./model { Model, Stamina, shuffled }
+
+type Move = by_number(Dish) | by_name(Dish) | any | look | nonsense
+
+// The story's paragraphs in these lines, unwrapped.
+fn paragraphs(lines: [Text]) -> List<Text> {
+  lines
+    .filter(line => not line.starts_with(" "))
+    .split_where(line => line.is_empty())
+    .filter(rows => not rows.is_empty())
+    .map(rows => rows.join(" "))
+}
+
+// The words of the menu in these lines, if there is one.
+fn menu_in(lines: [Text]) -> Text? {
+  rest = try lines.join("\n").cut_text("In the sink:").1.map(rest => Text(rest))
+  rest.cut_text("\n\n").0.words().list().join(" ")
+}
+
+fn expected_menu(party: Evening, washed: [Dish]) -> Text {
+  dirty = evening.dishes.filter(dish => not washed.has(dish))
+  dirty.map(dish => "{dish + 1} {party.beat(dish).dish}").join(" ")
+}
+
+test "a session tells each dish that's picked, once, and shows the rest" (
+  number: u16,
+  moves: List<Move>,
+) {
+  party = Evening(number)
+  var session = Session(number), plain = Model(party), washed = List<Dish>()
+  expect menu_in(session.begin()) == expected_menu(party, [])
+
+  // The moves that are added empty the sink.
+  for move in moves + evening.dishes.map(dish => Move.by_number(dish)) {
+    reply = session.respond(match move {
+      :by_number(dish) => "{dish + 1}"
+      :by_name(dish) => "wash the {party.beat(dish).dish}"
+      :any => "any"
+      :look => "look"
+      :nonsense => "walrus"
+    })
+
+    picked: Dish? = match move {
+      :by_number(dish) | :by_name(dish) => if washed.has(dish) { none } else { dish }
+      :any => session.narrator.washed.get(washed.size) else panic("'any' washes something")
+      :look | :nonsense => none
+    }
+
+    var expected = List<Text>()
+    if picked is some(dish) {
+      washed.push(dish)
+      expected = ["~"] + plain.wash(dish)
+    }
+
+    if washed.size == evening.dish_count {
+      expected += ["~", ending.summary(party, washed)] + plain.afterword()
+    } else if picked is not none or move == :look {
+      expect menu_in(reply) == expected_menu(party, washed)
+    }
+
+    expect paragraphs(reply) == expected.map(paragraph => paragraph.replace("\n", " "))
+    expect session.is_over == (washed.size == evening.dish_count)
+    if session.is_over { return }
+  }
+}
+
+test "a whole story has the menu, each dish's paragraphs and the ending" (
+  number: u16,
+  seed: Int,
+  stamina: Stamina,
+) {
+  party = Evening(number)
+  order = shuffled(seed)
+  var plain = Model(party), expected = List<Text>()
+  for dish in order[..stamina] { expected += ["~"] + plain.wash(dish) }
+  expected += ["~", ending.summary(party, order[..stamina])] + plain.afterword()
+
+  story = paragraphs(whole_story(number, order[..stamina]))
+  menu = party.menu
+  expect story[1].contains("you gave them {menu.soup}, {menu.roast} and {menu.dessert},")
+  expect story[2..] == expected.map(paragraph => paragraph.replace("\n", " "))
+}
+
+test "words that fit several dirty dishes get a question, and wash nothing" {
+  var session = Session(7)
+  reply = session.respond("bowl")
+  expect reply == ["    Which one: the sugar bowl (1) or the stranded soup bowl (8)?", ""]
+  expect session.narrator.washed == []
+  _ = session.respond("1")
+  _ = session.respond("bowl")
+  expect session.narrator.washed == [0, 7]
+}
