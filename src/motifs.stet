@@ -2,12 +2,11 @@
 // and the weather and the neighbors. `told` is always the ticks of the scenes that have been told.
 import random
 import ./clock { Tick, tick_count }
-import ./script { Script }
 
-// Something that a guest does for a moment, at these ticks.
-pub data Habit { gesture: Script, ticks: List<Tick> }
+// Something that a guest does for a moment, at these ticks. A gesture's only mark is <A.his>.
+pub data Habit { gesture: Text, ticks: List<Tick> }
 
-pub const gestures: List<Script> = [
+pub const gestures: List<Text> = [
   "wound <A.his> watch",
   "polished <A.his> glasses",
   "tugged <A.his> left ear",

@@ -3,6 +3,7 @@ import ./clock { Tick }
 import ./ending
 import ./evening { Dish, Evening, Scene }
 import ./guests { Company }
+import ./motifs { Backdrop, Habit }
 import ./plot { Part }
 import ./script { Piece, Pronoun, Script, Wording }
 import ./suspense
@@ -48,11 +49,39 @@ pub fn Narrator.wash(edit self, dish: Dish) -> Passage? {
   // Telling the story doesn't change what happened.
   claim identical(@evening, old @evening)
 
+  // The rest is about what the narrator's choices are based on, wherever they're made.
+  spec party = old @evening
+  spec scene = party.sink[dish]
+  spec so_far = old @washed
+  spec last_tick = so_far.last().map(last => party.sink[last].tick)
+
+  // "Earlier", "later" and "had" are all measured from the scene that was washed last.
+  claim before clock.lead_in(from, to) { from == last_tick and to == scene.tick }
+  claim before script.pieces_of(_, wording) {
+    wording.steps_back == (last_tick is some(then) and scene.tick < then)
+  }
+
+  // "Again", "still" and the like look back on just the scenes that have been washed.
+  claim before Habit.repetition(habit, ticks, now) {
+    habit == party.habits[scene.theme.a] and now == scene.tick and ticks == ticks_of(party, so_far)
+  }
+
+  claim before Backdrop.continuity(backdrop, ticks, now) {
+    party.backdrops.has(backdrop)
+      and backdrop.noticed.has(now)
+      and now == scene.tick
+      and ticks == ticks_of(party, so_far)
+  }
+
   if @washed.has(dish) { return none }
   told = @washed.map(other => @evening.sink[other])
   passage = tell(edit @company, @evening, told, dish)
   @washed.push(dish)
   passage
+}
+
+spec fn ticks_of(evening: Evening, dishes: [Dish]) -> [Tick] {
+  dishes.map(dish => evening.sink[dish].tick)
 }
 
 // The story's last paragraphs, whether or not the sink is empty.
@@ -136,7 +165,7 @@ fn fill(edit company: Company, view: Viewpoint, piece: Piece) -> Text {
     :pronoun(role, pronoun) => inflect(company.pronouns(theme.seat(role)), pronoun)
     :habit => {
       habit = view.evening.habits[theme.a]
-      write(edit company, view, habit.gesture)
+      habit.gesture.replace("<A.his>", company.pronouns(theme.a).possessive)
         + habit.repetition(view.told, view.scene.tick).suffix()
     }
     :backdrop => backdrop_sentence(view)
