@@ -52,8 +52,8 @@ pub fn Narrator.wash(edit self, dish: Dish) -> Passage? {
   // The rest is about what the narrator's choices are based on, wherever they're made.
   spec party = old @evening
   spec scene = party.sink[dish]
-  spec so_far = old @washed
-  spec last_tick = so_far.last().map(last => party.sink[last].tick)
+  spec so_far = (old @washed).map(other => party.sink[other])
+  spec last_tick = so_far.last().map(last => last.tick)
 
   // "Earlier", "later" and "had" are all measured from the scene that was washed last.
   claim before clock.lead_in(from, to) { from == last_tick and to == scene.tick }
@@ -63,15 +63,35 @@ pub fn Narrator.wash(edit self, dish: Dish) -> Passage? {
 
   // "Again", "still" and the like look back on just the scenes that have been washed.
   claim before Habit.repetition(habit, ticks, now) {
-    habit == party.habits[scene.theme.a] and now == scene.tick and ticks == ticks_of(party, so_far)
+    habit == party.habits[scene.theme.a] and now == scene.tick and ticks == ticks_of(so_far)
   }
 
   claim before Backdrop.continuity(backdrop, ticks, now) {
     party.backdrops.has(backdrop)
       and backdrop.noticed.has(now)
       and now == scene.tick
-      and ticks == ticks_of(party, so_far)
+      and ticks == ticks_of(so_far)
   }
+
+  // A scene is a mystery or an explanation by which of its own plot's dishes have been washed.
+  claim before script.pieces_of(_, wording) {
+    wording.knows_secret == has_part(so_far, scene.theme, :secret)
+  }
+
+  claim before suspense.remarks(part, parts) {
+    part == scene.part
+      and every other: Part { parts.has(other) == has_part(so_far, scene.theme, other) }
+  }
+
+  // Only the remarks that were chosen are made, and they come from this scene's plot.
+  claim before suspense.Remark.script(remark, plot) {
+    plot == party.strand(scene.theme).plot
+      and any suspense.remarks(_, _) returned chosen { chosen.has(remark) }
+  }
+
+  // The narrator is surprised just when a mystery is solved, and knows how many have been.
+  claim suspense.surprise called == (result is not none and solves_mystery(scene, so_far))
+  claim before suspense.surprise(count) { count == mysteries_solved(so_far) }
 
   if @washed.has(dish) { return none }
   told = @washed.map(other => @evening.sink[other])
@@ -80,8 +100,21 @@ pub fn Narrator.wash(edit self, dish: Dish) -> Passage? {
   passage
 }
 
-spec fn ticks_of(evening: Evening, dishes: [Dish]) -> [Tick] {
-  dishes.map(dish => evening.sink[dish].tick)
+spec fn ticks_of(scenes: [Scene]) -> [Tick] { scenes.map(scene => scene.tick) }
+
+spec fn has_part(scenes: [Scene], theme: Theme, part: Part) -> Bool {
+  any scene in scenes { scene.theme == theme and scene.part == part }
+}
+
+// Whether this scene is the secret of a plot that the reader has already come across.
+spec fn solves_mystery(scene: Scene, so_far: [Scene]) -> Bool {
+  scene.part == :secret and any other in so_far { other.theme == scene.theme }
+}
+
+spec fn mysteries_solved(scenes: [Scene]) -> Int {
+  last = scenes.last() else return 0
+  others = scenes[..scenes.size - 1]
+  mysteries_solved(others) + if solves_mystery(last, others) { 1 } else { 0 }
 }
 
 // The story's last paragraphs, whether or not the sink is empty.
@@ -122,12 +155,18 @@ fn parts_told(told: [Scene], theme: Theme) -> List<Part> {
 
 // Whether this scene solves a mystery, if it's told after those.
 fn is_explanation(scene: Scene, told: [Scene]) -> Bool {
+  claim result == solves_mystery(scene, told)
+
   scene.part == :secret and not parts_told(told, scene.theme).is_empty()
 }
 
 fn count_explanations(told: [Scene]) -> Int {
+  claim result == mysteries_solved(told)
+
   var count = 0
   for index, scene in told {
+    invariant count == mysteries_solved(told[..index])
+
     if is_explanation(scene, told[..index]) { count += 1 }
   }
 
