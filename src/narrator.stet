@@ -55,6 +55,14 @@ pub fn Narrator.wash(edit self, dish: Dish) -> Passage? {
   spec so_far = (old @washed).map(other => party.sink[other])
   spec last_tick = so_far.last().map(last => last.tick)
 
+  // Every blank is one of a script's own, and is filled in for this scene of this evening.
+  claim before fill(_, view, piece) {
+    identical(view.evening, party)
+      and view.scene == scene
+      and last script.pieces_of(_, _) returned pieces
+      and pieces.has(piece)
+  }
+
   // "Earlier", "later" and "had" are all measured from the scene that was washed last.
   claim before clock.lead_in(from, to) { from == last_tick and to == scene.tick }
   claim before script.pieces_of(_, wording) {
@@ -197,6 +205,21 @@ fn write(edit company: Company, view: Viewpoint, text: Script) -> Text {
 }
 
 fn fill(edit company: Company, view: Viewpoint, piece: Piece) -> Text {
+  // Who does what, and what's eaten, owe nothing to what has been told.
+  claim match piece {
+    :words(text) => result == text
+    :name(role) => any Company.mention(_, seat) returned name {
+      seat == view.scene.theme.seat(role) and result == name
+    }
+    :pronoun(role, pronoun) =>
+      result == inflect(company.pronouns(view.scene.theme.seat(role)), pronoun)
+    :detail => result == view.evening.strand(view.scene.theme).detail
+    :soup => result == view.evening.menu.soup
+    :roast => result == view.evening.menu.roast
+    :dessert => result == view.evening.menu.dessert
+    :habit | :backdrop => true  // These are worded by what has been told. See the claims on `wash`.
+  }
+
   theme = view.scene.theme
   match piece {
     :words(text) => text
