@@ -1,5 +1,7 @@
 // Sums up the washing. `told` is always the dishes that were washed, in order.
 import ./evening { Dish, Evening, dish_count }
+import ./plot { Part }
+import ./themes { Theme }
 
 pub fn summary(evening: Evening, told: [Dish]) -> Text {
   if told.is_empty() {
@@ -62,13 +64,16 @@ fn mysteries(evening: Evening, told: [Dish]) -> List<Dish> {
 }
 
 fn has_secret(evening: Evening, told: [Dish], dish: Dish) -> Bool {
-  theme = evening.sink[dish].theme
-  told.any(other => evening.sink[other].theme == theme and evening.sink[other].part == :secret)
+  has_part(evening, told, evening.sink[dish].theme, :secret)
+}
+
+fn has_part(evening: Evening, told: [Dish], theme: Theme, part: Part) -> Bool {
+  told.any(dish => evening.sink[dish].theme == theme and evening.sink[dish].part == part)
 }
 
 // The last dish that finished a plot, whose afterword ends the story.
 pub fn last_to_finish_a_plot(evening: Evening, told: [Dish]) -> Dish? {
   told.last_where(dish => {
-    told.count(other => evening.sink[other].theme == evening.sink[dish].theme) == 3
+    Part.all.all(part => has_part(evening, told, evening.sink[dish].theme, part))
   })
 }

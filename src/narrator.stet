@@ -2,7 +2,7 @@
 import ./clock { Tick }
 import ./ending
 import ./evening { Dish, Evening, Scene }
-import ./guests { Company }
+import ./guests { Company, Seat }
 import ./motifs { Backdrop, Habit }
 import ./plot { Part }
 import ./script { Piece, Pronoun, Script, Wording }
@@ -22,6 +22,7 @@ pub type Narrator {
 
 pub fn Narrator.new(take evening: Evening) -> Narrator {
   claim result.washed == [] and identical(result.evening, old evening)
+  claim every seat: Seat { not result.company.has_met(seat) }
 
   Narrator { company: Company(evening.guests), evening }
 }
@@ -48,6 +49,10 @@ pub fn Narrator.wash(edit self, dish: Dish) -> Passage? {
 
   // Telling the story doesn't change what happened.
   claim identical(@evening, old @evening)
+
+  // The narrator remembers just who has been mentioned, so nobody is introduced twice or never.
+  claim remembers_mentions(old @company, @company)
+  claim before Company.mention(company, _) { remembers_mentions(old @company, company) }
 
   // The rest is about what the narrator's choices are based on, wherever they're made.
   spec party = old @evening
@@ -108,6 +113,13 @@ pub fn Narrator.wash(edit self, dish: Dish) -> Passage? {
   passage
 }
 
+// Whether `now` has met the guests that `start` had, those mentioned since, and nobody else.
+spec fn remembers_mentions(start: Company, now: Company) -> Bool {
+  every seat: Seat {
+    now.has_met(seat) == (start.has_met(seat) or Company.mention(_, seat) returned _)
+  }
+}
+
 spec fn ticks_of(scenes: [Scene]) -> [Tick] { scenes.map(scene => scene.tick) }
 
 spec fn has_part(scenes: [Scene], theme: Theme, part: Part) -> Bool {
@@ -129,6 +141,16 @@ spec fn mysteries_solved(scenes: [Scene]) -> Int {
 pub fn Narrator.epilogue(edit self) -> List<Text> {
   claim @washed == old @washed and identical(@evening, old @evening)
 
+  claim before Company.mention(company, _) { remembers_mentions(old @company, company) }
+
+  // An afterword tells its plot's secret and speaks of its clues, so they must all have been
+  // washed.
+  claim before write(_, view, text) {
+    text == (old @evening).strand(view.scene.theme).plot.afterword and every part: Part {
+      has_part((old @washed).map(dish => (old @evening).sink[dish]), view.scene.theme, part)
+    }
+  }
+
   summary = ending.summary(@evening, @washed)
   dish = ending.last_to_finish_a_plot(@evening, @washed) else return [summary]
   scene = @evening.sink[dish]
@@ -149,12 +171,20 @@ fn tell(edit company: Company, evening: Evening, told: [Scene], dish: Dish) -> P
   }
 
   view = Viewpoint { evening, scene, told: ticks, wording }
-  Passage {
+  var passage = Passage {
     at_sink: write(edit company, view, beat.at_sink),
     // allow(slow-guard): a script is one paragraph, and is checked once for each dish
     scene: write(edit company, view, "{clock.lead_in(ticks.last(), scene.tick)} {beat.action}"),
-    remarks: remarks_on(evening, told, scene).map(remark => write(edit company, view, remark)),
+    remarks: [],
   }
+
+  for remark in remarks_on(evening, told, scene) {
+    invariant remembers_mentions(old company, company)
+
+    passage.remarks.push(write(edit company, view, remark))
+  }
+
+  passage
 }
 
 fn parts_told(told: [Scene], theme: Theme) -> List<Part> {
@@ -195,8 +225,13 @@ fn remarks_on(evening: Evening, told: [Scene], scene: Scene) -> List<Script> {
 }
 
 fn write(edit company: Company, view: Viewpoint, text: Script) -> Text {
+  claim remembers_mentions(old company, company)
+  claim before Company.mention(asked, _) { remembers_mentions(old company, asked) }
+
   var paragraph = ""
   for piece in script.pieces_of(text, view.wording) {
+    invariant remembers_mentions(old company, company)
+
     paragraph.add(fill(edit company, view, piece))
   }
 
