@@ -22,9 +22,8 @@ pub type Repetition = unremarked | again | not_for_the_last_time
 pub fn Habit.repetition(self, told: [Tick], now: Tick) -> Repetition {
   // It's "again" exactly when the reader has seen it done at an earlier time.
   claim (result == :again) == any tick in @ticks { tick < now and told.has(tick) }
-  claim if result == :not_for_the_last_time {
-    any tick in @ticks { tick > now and told.has(tick) }
-  }
+  claim (result == :not_for_the_last_time)
+    == (result != :again and any tick in @ticks { tick > now and told.has(tick) })
 
   seen = told.filter(tick => @ticks.has(tick))
   if seen.any(tick => tick < now) {
@@ -93,27 +92,26 @@ pub fn Backdrop.continuity(self, told: [Tick], now: Tick) -> Continuity? {
   // "Again" needs a lull since a scene that was told, and "not for the last time" one to come.
   claim if result == :again {
     any then in told {
-      then < now and @shows_on(then) and any t in then..=now { not @is_on[t] }
+      then < now and @is_seen_on(then) and any t in then..=now { not @is_on[t] }
     }
   }
 
   claim if result == :not_for_the_last_time {
     any then in told {
-      then > now and @shows_on(then) and any t in now..=then { not @is_on[t] }
+      then > now and @is_seen_on(then) and any t in now..=then { not @is_on[t] }
     }
   }
 
-  claim if result == :over {
-    any then in told { then < now and @shows_on(then) }
-  }
-
-  claim if result == :not_yet {
-    (every t in 0..=now { not @is_on[t] }) and any then in told { then > now and @shows_on(then) }
-  }
+  // When it's off, that's remarked on just if the reader has seen it on.
+  claim (result == :over)
+    == (not @is_on[now] and any then in told { then < now and @is_seen_on(then) })
+  claim (result == :not_yet)
+    == ((every t in 0..=now { not @is_on[t] })
+      and any then in told { then > now and @is_seen_on(then) })
 
   // It's only news once.
   claim if result == :first {
-    every then in told { then == now or not @shows_on(then) }
+    every then in told { then == now or not @is_seen_on(then) }
   }
 
   before = told.filter(then => then < now and @shows_on(then))
@@ -129,6 +127,11 @@ pub fn Backdrop.continuity(self, told: [Tick], now: Tick) -> Continuity? {
   if after.any(then => not @is_on[now..then].has(false)) { return :already }
   if not after.is_empty() { return :not_for_the_last_time }
   :first
+}
+
+// The claims don't use `shows_on`, so that a slip there can't change them too.
+spec fn Backdrop.is_seen_on(self, tick: Tick) -> Bool {
+  @is_on[tick] and any noticed in @noticed { noticed == tick }
 }
 
 fn Backdrop.shows_on(self, tick: Tick) -> Bool { @noticed.has(tick) and @is_on[tick] }
