@@ -3,8 +3,15 @@
 // Reads the reader's choices from standard input, and prints the story.
 import cli
 import io
+import ./guests
+import ./narrator
 import ./request
+import ./script
 import ./session { Session }
+
+// Scenes and names only get into the story through these, so their claims cover all of it.
+claim never uses script.pieces_of except [narrator.Narrator.wash, narrator.Narrator.epilogue]
+claim never uses guests.Company.mention except [narrator.Narrator.wash, narrator.Narrator.epilogue]
 
 type EveningNumber = Int where it >= 0, "can't be negative"
 

@@ -60,6 +60,15 @@ pub fn Narrator.wash(edit self, dish: Dish) -> Passage? {
   spec so_far = (old @washed).map(other => party.sink[other])
   spec last_tick = so_far.last().map(last => last.tick)
 
+  // The scene that's returned was written from this dish's own script, after its lead-in.
+  claim if result is some(passage) {
+    any clock.lead_in(_, _) returned lead_in {
+      any write(_, _, text) returned prose {
+        prose == passage.scene and text == "{lead_in} {party.beat(dish).action}"
+      }
+    }
+  }
+
   // Every blank is one of a script's own, and is filled in for this scene of this evening.
   claim before fill(_, view, piece) {
     identical(view.evening, party)
