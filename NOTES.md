@@ -16,9 +16,11 @@
    secret away first, and never explains a scene that I haven't read.
 
 ## Other rules that a reader would notice
-- A flashback has "had" in its opening sentences, and then relaxes into the simple past.
-- "Again" and "still" refer only to scenes that have been read. A habit that was first shown in an
-  unread scene gets no "again", and a lull in weather that the reader hasn't heard of isn't mentioned.
+- A flashback has "had" in its opening sentences, and then relaxes into the simple past. Any scene
+  may have a "had" for background, as in "The rain had stopped", which isn't a step back.
+- "Again", "still", "already", "not yet" and "not for the last time" refer only to scenes that have
+  been read. A habit that was first shown in an unread scene gets no "again", and a lull in weather
+  that the reader hasn't heard of isn't mentioned.
 - Once a plot's secret is known, its other scenes name what they'd have been vague about, such as
   "the ring" for "something small". What people do and say stays the same.
 - The narrator is surprised only by a secret that explains a scene you've read, and each surprise in

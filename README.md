@@ -18,24 +18,47 @@ An evening weaves together four of the twelve plots in src/plots/, with its own 
 and timing. To write another, see src/plot.stet and src/script.stet. The tests proofread it.
 
 ## What's proved
+These hold for any evening and any order. They don't rule out a crash.
+
 - A dish that's in the sink is never refused, and one that has been washed is never told again.
-- Washing doesn't change the record of what happened at the party.
-- When the narrator asks what to call a guest, it gets an introduction the first time, and the bare
-  name every time after that.
-- The choice between "earlier" and "later", and the minutes between the two scenes, match the timeline.
+- Washing doesn't change the record of what happened at the party. A dish's scene is written from its
+  own script, and each blank for a guest, a food or a plot's detail gets the same one in any order.
+- When the narrator asks what to call a guest, it gets an introduction the first time in the story,
+  and the bare name every time after that.
+- The choice between "earlier" and "later", and the minutes between the two scenes, match the
+  timeline, measured from the dish that was washed last. The narrator asks for a script's "had"
+  wording just when the scene came before that one.
 - For a guest's habit, the weather and the neighbors, the narrator only chooses "again", "still",
   "already", "not yet", "stopped" or "not for the last time" when that's true of the timeline and of
-  a scene that you've read.
-- Given which of a plot's scenes you've read, the narrator chooses to wonder until the secret is told,
-  and never after. The secret answers just the scenes that came ahead of it, and takes back a wrong
-  guess just when both of the plot's other scenes did.
+  a dish that you've washed.
+- The narrator asks for a script's knowing wording just when you've washed that plot's secret. It
+  chooses to wonder until the secret is told, and never after. The secret answers just the scenes that
+  came ahead of it, and takes back a wrong guess just when both of the plot's other scenes did.
+- The narrator chooses a surprise just when a secret explains a scene that you've read, and goes by
+  the true number of mysteries solved before it.
+- A plot's afterword is only written once all three of its dishes have been washed.
 
-## What's only tested or checked
-Those proofs are about the narrator's choices. Passing it the right scenes, and turning its choices
-into sentences, are only tested, by reading the prose of generated evenings in random orders. That
-includes the "had", the lead-ins ("Half an hour later, with the soup still on the table"), and that a
-scene shows the same people and events in any order. Making an evening, the endings and the commands
-are only tested too.
+The proofs start at `Narrator.wash` and `Narrator.epilogue`, and the compiler checks that nothing else
+fills in a script. They stop at the narrator's choices, and take the evening as they find it.
 
-It's checked as the program runs that nobody is "he" or "she" before being introduced. No test can
-tell whether a plot's wording hints too broadly at its secret, so that has only been read.
+## What's only tested
+- **Turning the choices into sentences:** reading a script's marks, the words for each choice, the
+  lead-ins ("Half an hour later, with the soup still on the table"), and putting the paragraphs
+  together. The story is compared word for word with a plain narrator's, in src/model.tests, for
+  generated evenings and orders, and for every plot in every order of its own dishes. Other tests read
+  the prose as a reader would, and hold its words about time against the timeline.
+- **Making an evening,** including that the sink has each scene once and no two at the same time.
+- **The commands, the menu, the printing and the ending's summary,** and that a finished plot does get
+  its afterword.
+- **The plots' scripts.** Both tenses have the same verb, and no pair of wordings changes a name or a
+  speech. No script has its own "earlier", "again" or "still", or speaks of a guest who may not have
+  been introduced.
+
+It's also checked as the program runs that nobody is "he" or "she" before being introduced.
+
+## What has only been read
+- That a vague wording and a knowing one, such as "something small" and "the ring", describe the same
+  event. A test fails if a pair isn't on the list in src/themes.tests of those that have been read, but
+  it can't tell whether the list is right.
+- That a plot's wording doesn't hint too broadly at its secret, and that its scenes and remarks agree
+  with each other.

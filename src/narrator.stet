@@ -50,7 +50,7 @@ pub fn Narrator.wash(edit self, dish: Dish) -> Passage? {
   // Telling the story doesn't change what happened.
   claim identical(@evening, old @evening)
 
-  // The narrator remembers just who has been mentioned, so nobody is introduced twice or never.
+  // The narrator remembers just who has been mentioned, and so who needs introducing.
   claim remembers_mentions(old @company, @company)
   claim before Company.mention(company, _) { remembers_mentions(old @company, company) }
 
@@ -105,7 +105,7 @@ pub fn Narrator.wash(edit self, dish: Dish) -> Passage? {
       and every other: Part { parts.has(other) == has_part(so_far, scene.theme, other) }
   }
 
-  // Only the remarks that were chosen are made, and they come from this scene's plot.
+  // Only the remarks that were chosen are looked up, and in this scene's plot.
   claim before suspense.Remark.script(remark, plot) {
     plot == party.strand(scene.theme).plot
       and any suspense.remarks(_, _) returned chosen { chosen.has(remark) }
@@ -149,11 +149,9 @@ spec fn mysteries_solved(scenes: [Scene]) -> Int {
 // The story's last paragraphs, whether or not the sink is empty.
 pub fn Narrator.epilogue(edit self) -> List<Text> {
   claim @washed == old @washed and identical(@evening, old @evening)
-
   claim before Company.mention(company, _) { remembers_mentions(old @company, company) }
 
-  // An afterword tells its plot's secret and speaks of its clues, so they must all have been
-  // washed.
+  // An afterword tells its plot's secret and speaks of its clues, so it waits for all three.
   claim before write(_, view, text) {
     text == (old @evening).strand(view.scene.theme).plot.afterword and every part: Part {
       has_part((old @washed).map(dish => (old @evening).sink[dish]), view.scene.theme, part)
