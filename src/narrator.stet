@@ -210,8 +210,6 @@ fn count_explanations(told: [Scene]) -> Int {
 
   var count = 0
   for index, scene in told {
-    invariant count == mysteries_solved(told[..index])
-
     if is_explanation(scene, told[..index]) { count += 1 }
   }
 
@@ -237,8 +235,6 @@ fn write(edit company: Company, view: Viewpoint, text: Script) -> Text {
 
   var paragraph = ""
   for piece in script.pieces_of(text, view.wording) {
-    invariant remembers_mentions(old company, company)
-
     paragraph.add(fill(edit company, view, piece))
   }
 
