@@ -47,7 +47,8 @@ fills in a script. They stop at the narrator's choices, and take the evening as 
   together. The story is compared word for word with a plain narrator's, in src/model.tests, for
   generated evenings and orders, and for every plot in every order of its own dishes. Other tests read
   the prose as a reader would, and hold its words about time against the timeline.
-- **Making an evening,** including that the sink has each scene once and no two at the same time.
+- **Making an evening,** including that the sink has each scene once and no two at the same time, and
+  looking up a dish's script and its cast.
 - **The commands, the menu, the printing and the ending's summary,** and that a finished plot does get
   its afterword.
 - **The plots' scripts.** Both tenses have the same verb, and no pair of wordings changes a name or a

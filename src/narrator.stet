@@ -100,6 +100,7 @@ pub fn Narrator.wash(edit self, dish: Dish) -> Passage? {
     wording.knows_secret == has_part(so_far, scene.theme, :secret)
   }
 
+  claim suspense.remarks called == (result is not none)
   claim before suspense.remarks(part, parts) {
     part == scene.part
       and every other: Part { parts.has(other) == has_part(so_far, scene.theme, other) }
