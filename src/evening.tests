@@ -43,3 +43,25 @@ test "the first dish in the sink may be from any time in the evening" {
   courses = Set.of(List.filled_by(100, number => Evening(number).beat(0).course))
   expect courses.size >= 5
 }
+
+// Whether, in this evening, the first dish's scene happened before the second's.
+fn comes_before(number: Int, one: Str, other: Str) -> Bool {
+  evening = Evening(number)
+  [first, second] = [one, other].map(name => {
+    dishes.first_where(dish => evening.beat(dish).dish == name) else panic("it's in the sink")
+  }) else panic("there are two")
+
+  evening.sink[first].tick < evening.sink[second].tick
+}
+
+test "the coffee is poured before a cup of it goes cold" {
+  expect comes_before(32, "good coffee pot", "cold cup of coffee")
+}
+
+test "a guest sees the dessert arrive before sitting over it" {
+  expect comes_before(36, "bent fork", "serving spoon")
+}
+
+test "a guest lends the bus fare before going home" {
+  expect comes_before(87, "mustard pot", "ladle")
+}
