@@ -11,6 +11,20 @@ test "the sink has each part of each plot once, each at its own time in its cour
   }
 }
 
+test "nothing in a course comes before its arrival, or after guests have gone home" (number: Int) {
+  evening = Evening(number)
+  for dish, scene in evening.sink {
+    beat = evening.beat(dish)
+    others =
+      evening.sink.filter(other => other != scene and clock.course_at(other.tick) == beat.course)
+    match beat.placing {
+      :first => expect others.all(other => other.tick > scene.tick)
+      :last => expect others.all(other => other.tick < scene.tick)
+      :anywhere => {}
+    }
+  }
+}
+
 test "habits and backdrops are on the timeline just where a scene shows them" (number: Int) {
   evening = Evening(number)
   for dish, scene in evening.sink {

@@ -10,9 +10,14 @@
 import ./clock { Course }
 import ./script { Script }
 
+// Where a scene comes in its course, among the other plots' scenes. One in which the course arrives
+// is first, and one in which guests go home is last. Any other has to make sense at any point.
+pub type Placing = first | anywhere | last
+
 pub data Beat {
   dish: Text,
   course: Course,
+  placing: Placing = :anywhere,
   at_sink: Script,  // the dish as it looks now
   action: Script,   // what it remembers, worded to follow a lead-in such as "Ten minutes later,"
 }

@@ -122,6 +122,16 @@ test "a plot's scenes are in three different courses" {
   }
 }
 
+test "no two plots that can share an evening both need the same end of a course" {
+  ends = Theme.all.flat_map(theme => {
+    beats = theme.plots().flat_map(plot => Part.all.map(part => copy plot.beat(part)))
+    placed = beats.filter(beat => beat.placing != :anywhere)
+    Set.of(placed.map(beat => (beat.course, beat.placing))).keys()
+  })
+
+  expect Set.of(ends).size == ends.size
+}
+
 // A script's two wordings of something, and all of the script that leads up to them.
 data Pair { lead_up: Text, first: Text, second: Text }
 

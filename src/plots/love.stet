@@ -21,6 +21,7 @@ const ring = Plot {
       beat: Beat {
         dish: "bent fork",
         course: :dessert,
+        placing: :first,
         at_sink: "One tine of the fork is bent right back. Nothing you served was that hard.",
         action: """
           <A> [took|had taken] one look at six identical bowls of <dessert> and turned the color of
@@ -179,6 +180,7 @@ const separation = Plot {
       beat: Beat {
         dish: "ladle",
         course: :goodbyes,
+        placing: :last,
         at_sink: "The ladle has been used for something more exact than serving.",
         action: """
           <A> [accepted|had accepted] the leftover <soup> to take home, and asked if you could spare

@@ -179,6 +179,7 @@ const coffee_pot = Plot {
       beat: Beat {
         dish: "good coffee pot",
         course: :coffee,
+        placing: :first,
         at_sink: "You lower <detail> coffee pot into the water with both hands, as it deserves.",
         action: """
           <A> [insisted|had insisted] on doing all the pouring, and carried the pot around the table
