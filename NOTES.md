@@ -25,6 +25,8 @@
   "the ring" for "something small". What people do and say stays the same.
 - The narrator is surprised only by a secret that explains a scene you've read, and each surprise in
   an evening is milder than the last.
+- A scene in which the dessert or the coffee arrives is the first of its course, and one in which
+  guests go home is the last of the evening.
 - Every sink has a cracked glass and an untouched plate, though not always for the same reasons.
 - A dish keeps its number until it's washed, and the numbers say nothing about the timeline.
 - Words that fit several dirty dishes get a question, and wash nothing.

@@ -69,9 +69,13 @@ fn pick<T: Copy>(edit rng: random.Rng, choices: [T]) -> T { choices[rng.below(ch
 fn schedule(edit rng: random.Rng, strands: [Strand]) -> List<Scene> {
   var scenes = List<Scene>()
   for course in Course.all {
-    var turns = Theme.all
-    rng.shuffle(edit turns)
-    for turn, theme in turns {
+    var drawn = Theme.all
+    rng.shuffle(edit drawn)
+    turns = drawn.sorted_by(theme => Int(strands[Int(theme)].plot.placing_in(course)))
+
+    // Listing the scenes as they were drawn keeps a placing from changing the dishes' numbers.
+    for theme in drawn {
+      turn = turns.find(theme) else panic("every theme has a turn")
       for part in Part.all {
         if strands[Int(theme)].plot.beat(part).course == course {
           scenes.push(Scene { theme, part, tick: Int(course) * ticks_per_course + turn })

@@ -45,6 +45,12 @@ pub fn Plot.beat(self, part: Part) -> read Beat {
   if part == :secret { @secret } else { @clue(part).beat }
 }
 
+// A plot that has no scene in this course can take its turn anywhere.
+pub fn Plot.placing_in(self, course: Course) -> Placing {
+  part = Part.all.first_where(part => @beat(part).course == course) else return :anywhere
+  @beat(part).placing
+}
+
 pub fn Plot.clue(self, part: Part) -> read Clue {
   require part != :secret
 
