@@ -83,6 +83,15 @@ test "a whole story has the menu, each dish's paragraphs and the ending" (
   expect story[2..] == expected.map(paragraph => paragraph.replace("\n", " "))
 }
 
+test "'spoon' finds every spoon in the sink" {
+  var session = Session(7)
+  expect session.respond("spoon").join(" ").contains("Which one: the serving spoon (2) or the pair")
+  _ = session.respond("2")
+  _ = session.respond("soup spoon")
+  _ = session.respond("spoon")
+  expect session.narrator.washed == [1, 9, 10]
+}
+
 test "words that fit several dirty dishes get a question, and wash nothing" {
   var session = Session(7)
   reply = session.respond("bowl")
