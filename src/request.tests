@@ -1,3 +1,5 @@
+import ./evening { Evening }
+import ./model { Stamina, shuffled }
 import ./plot { Part }
 import ./themes { Theme }
 
@@ -46,6 +48,49 @@ test parse_order {
   "13"      => none
   "3,"      => none
   ""        => none
+}
+
+// The dishes that a line washes or asks about.
+fn dishes_meant(line: Str, names: [Text], washed: [Dish]) -> List<Dish> {
+  match interpret(line, names, washed) {
+    :wash(dish) => [dish]
+    :which_of(dishes) => dishes
+    else => []
+  }
+}
+
+// Each start and each end of a word that has three letters or more.
+fn ends_of(word: Str) -> List<Text> {
+  var ends = List<Text>()
+  for size in 3..=word.size {
+    ends += [Text(word.first_bytes(size)), Text(word.last_bytes(size))]
+  }
+
+  ends
+}
+
+test "the start or the end of a word finds every dirty dish that has it, and no other" (
+  number: Int,
+  seed: Int,
+  stamina: Stamina,
+) {
+  party = Evening(number)
+  names = evening.dishes.map(dish => party.beat(dish).dish)
+  ends = names.map(name => name.words().list().flat_map(word => ends_of(word)))
+  order = shuffled(seed)
+  dirty = order[stamina..].sorted()
+  for line in dirty.flat_map(dish => ends[dish]) {
+    expect dishes_meant(line, names, order[..stamina]) == dirty.filter(dish => ends[dish].has(line))
+  }
+}
+
+// Washing can't be undone, so a word that's only buried in a name mustn't pick it.
+test "a stray word washes nothing" (number: Int) {
+  party = Evening(number)
+  names = evening.dishes.map(dish => party.beat(dish).dish)
+  for line in ["y", "n", "no", "ok", "hi", "go", "up", "and", "read", "rack", "undo", "stop"] {
+    expect interpret(line, names, []) == :unknown
+  }
 }
 
 test "no dish's name is also a command, or fits a dish that can share its sink" {
