@@ -29,6 +29,8 @@
   guests go home is the last of the evening.
 - Every sink has a cracked glass and an untouched plate, though not always for the same reasons.
 - A dish keeps its number until it's washed, and the numbers say nothing about the timeline.
+- A typed word fits a dish if it's a word of its name, or three or more letters from the start or the
+  end of one. So `spoon` fits the soup spoons and the teaspoon.
 - Words that fit several dirty dishes get a question, and wash nothing.
 - The end of the input is the same as `quit`. Stopping early gives an ending that names the unsolved
   dishes, and tells no secrets.

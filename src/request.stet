@@ -52,11 +52,19 @@ fn by_number(number: Int) -> Dish? {
 
 // A word that fits one dirty dish and some clean ones means the dirty one.
 fn by_name(words: [Text], names: [Text], washed: [Dish]) -> Request {
-  matches = evening.dishes.filter(dish => words.all(word => words_of(names[dish]).has(word)))
+  matches = evening.dishes.filter(dish => words.all(word => fits(word, names[dish])))
   dirty = matches.filter(dish => not washed.has(dish))
   match dirty {
     [] => if matches.first() is some(clean) { :wash(clean) } else { :unknown }
     [dish] => :wash(dish)
     else => :which_of(dirty)
   }
+}
+
+// "Spoon" fits "soup spoons" and "teaspoon". Washing can't be undone, so a letter or two, or the
+// middle of a word, isn't enough: "rack" doesn't fit "cracked glass".
+fn fits(typed: Str, name: Str) -> Bool {
+  words_of(name).any(word => {
+    word == typed or (typed.size >= 3 and (word.starts_with(typed) or word.ends_with(typed)))
+  })
 }
