@@ -61,6 +61,14 @@ test "the closing line's arguments print the same story, with no menus" with sce
   })
 }
 
+test "a reader who stops while wondering isn't told that they have no questions" with scenarios {
+  with_tool(() => {
+    text = story(play("2 --order 6", "")).join(" ")
+    expect text.contains("You wonder what on earth they did.")
+    expect not text.contains("You have no questions")
+  })
+}
+
 test "a bad order is refused before anything is told" with scenarios {
   with_tool(() => {
     result = run_command("7 --order 1,2,1")
