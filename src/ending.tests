@@ -33,6 +33,21 @@ test "wherever the reader stops, the ending has the unsolved dishes and nothing 
   }
 }
 
+test "the reader has no questions just when no plot has been left half told" (
+  number: Int,
+  seed: Int,
+) {
+  party = Evening(number)
+  plot_by_plot = shuffled(seed).sorted_by(dish => Int(party.sink[dish].theme))
+  for order in [shuffled(seed), plot_by_plot] {
+    for count in 1..dish_count {
+      begun = Set.of(order[..count].map(dish => party.sink[dish].theme))
+      is_half_told = order[count..].any(dish => begun.has(party.sink[dish].theme))
+      expect summary(party, order[..count]).contains("no questions") == not is_half_told
+    }
+  }
+}
+
 // How the verdict begins, if this many clues are washed first, then the secrets, and then the rest.
 fn verdict_after(mysteries: Int) -> Text {
   party = Evening(7)

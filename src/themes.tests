@@ -90,6 +90,16 @@ test "a remark only speaks of guests from the scenes that must have been told" {
   }
 }
 
+// Any of these may be the last word on its plot, and the ending then says there are no questions.
+test "a remark that can finish a plot leaves nothing to wonder about" {
+  for plot in all_plots() {
+    for remark in plot.clues.flat_map(clue => [clue.recognition, clue.answer]) + [plot.retraction] {
+      text = remark.replace("\n", " ")
+      expect ["?", "You wonder", "like to know"].filter(doubt => text.contains(doubt)) == []
+    }
+  }
+}
+
 test "a gesture speaks only of its own guest, and leaves the words about time to the narrator" {
   for gesture in motifs.gestures {
     expect not gesture.replace("<A.his>", "").chars.any(char => char is '<' | '[' | '(')
