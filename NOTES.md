@@ -33,7 +33,7 @@
   end of one. So `spoon` fits the soup spoons and the teaspoon.
 - Words that fit several dirty dishes get a question, and wash nothing.
 - The end of the input is the same as `quit`. Stopping early gives an ending that names the unsolved
-  dishes, and tells no secrets.
+  dishes, and tells no secrets. It says that you have no questions only if no plot is half told.
 - The story's last paragraph belongs to the last plot whose three dishes were all washed, if any.
 - `--order` refuses a repeated or unknown dish with exit code 2, before it prints anything.
 - Nothing is saved. Adding a plot, a name or a recipe changes which party a number gives.

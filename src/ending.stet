@@ -47,7 +47,9 @@ fn left_to_soak(evening: Evening, told: [Dish]) -> Text {
   unsolved = mysteries(evening, told).filter(dish => not has_secret(evening, told, dish))
   names = unsolved.map(dish => "the {evening.beat(dish).dish}")
   "You leave {left} to soak. " + match names {
-    [] => "You have no questions, and would like to keep it that way."
+    [] if told.all(dish => is_plot_finished(evening, told, dish)) =>
+      "You have no questions, and would like to keep it that way."
+    [] => "There is more to what you have found out, but it will keep."
     [name] => "You will lie awake over {name}."
     [.., last] => "You will lie awake over {names[..names.size - 1].join(", ")} and {last}."
   }
@@ -71,9 +73,11 @@ fn has_part(evening: Evening, told: [Dish], theme: Theme, part: Part) -> Bool {
   told.any(dish => evening.sink[dish].theme == theme and evening.sink[dish].part == part)
 }
 
+fn is_plot_finished(evening: Evening, told: [Dish], dish: Dish) -> Bool {
+  Part.all.all(part => has_part(evening, told, evening.sink[dish].theme, part))
+}
+
 // The last dish that finished a plot, whose afterword ends the story.
 pub fn last_to_finish_a_plot(evening: Evening, told: [Dish]) -> Dish? {
-  told.last_where(dish => {
-    Part.all.all(part => has_part(evening, told, evening.sink[dish].theme, part))
-  })
+  told.last_where(dish => is_plot_finished(evening, told, dish))
 }

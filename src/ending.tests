@@ -11,7 +11,7 @@ test "going to bed early names the mysteries that are left, and no others" (numb
   expect summary(party, []).ends_with("it can soak.")
   expect summary(party, [glass, plate]).ends_with("over the cracked glass and the untouched plate.")
   expect summary(party, [glass, plate, grudge]).ends_with("awake over the untouched plate.")
-  expect summary(party, [grudge, glass]).contains("You have no questions")
+  expect summary(party, [grudge, glass]).ends_with("but it will keep.")
 }
 
 test "wherever the reader stops, the ending has the unsolved dishes and nothing else" (
@@ -23,10 +23,13 @@ test "wherever the reader stops, the ending has the unsolved dishes and nothing 
     told = shuffled(seed).first_items(count).map(dish => dish)
     unsolved = told.filter(dish => not told.has(dish_of(party, party.sink[dish].theme, :secret)))
     names = unsolved.map(dish => "the {party.beat(dish).dish}").join(", ")
+    plots_begun = Set.of(told.map(dish => party.sink[dish].theme)).size
     expect summary(party, told).replace(" and the ", ", the ")
       == "You leave {if count == 11 { "the last dish" } else { "the rest" }} to soak. "
-        + if unsolved.is_empty() {
+        + if count == 3 * plots_begun {
           "You have no questions, and would like to keep it that way."
+        } else if unsolved.is_empty() {
+          "There is more to what you have found out, but it will keep."
         } else {
           "You will lie awake over {names}."
         }

@@ -179,7 +179,9 @@ const lottery = Plot {
           """,
       },
       question: "What was so funny about the potato? You thought that they came out rather well.",
-      recognition: "You would not have been able to swallow either. You wonder which lighthouse.",
+      recognition: """
+        You would not have been able to swallow either. You hope that it is a good lighthouse.
+        """,
       answer: "Nobody could eat dinner with <detail> in one shoe.",
     },
     Clue {
