@@ -41,6 +41,14 @@ pub fn step(from: Tick?, to: Tick) -> Step {
 
 // The words that a scene begins with, as in "Half an hour earlier, over drinks,".
 pub fn lead_in(from: Tick?, to: Tick) -> Script {
+  // The words say which way the story goes, and are chosen for the true number of minutes.
+  claim if from is some(last) {
+    result.contains(if to < last { " earlier, " } else { " later, " })
+  }
+
+  claim span called == (from is not none)
+  claim before span(minutes) { from is some(last) and minutes == (to - last).abs() * 10 }
+
   course = course_at(to)
   is_same_course = from is some(last) and course_at(last) == course
   match step(from, to) {

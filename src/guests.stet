@@ -67,7 +67,12 @@ pub fn Company.new(take guests: Guests) -> Company {
 }
 
 // The closing comma is for the middle of a sentence. Other punctuation replaces it.
-fn introduction(guest: Guest) -> Text { "{guest.name}, {guest.description}," }
+fn introduction(guest: Guest) -> Text {
+  // Company's claim is in terms of this function, so it needs one of its own.
+  claim result.starts_with(guest.name) and result.contains(guest.description)
+
+  "{guest.name}, {guest.description},"
+}
 
 pub fn Company.has_met(self, seat: Seat) -> Bool { @mentions.any(mention => mention.seat == seat) }
 
