@@ -5,6 +5,10 @@
   things that the dishes saw.
 - It doesn't say what "earlier" and "had" are measured from. Here it's the scene that was told just
   before, and not the latest moment that has been told.
+- It doesn't say how closely the plots and the guests have to fit each other. Here they're drawn
+  separately, so a guest with no room for dinner can bite on the ring in the dessert
+  (`12 --order 2,12`), and a neighbor can borrow a bus fare (`25 --order 5`). Ruling out such pairs
+  would change which party a number gives.
 
 ## Rules that must always hold
 1. The same things happened at the party, whatever order I wash the dishes in.
@@ -24,7 +28,7 @@
 - Once a plot's secret is known, its other scenes name what they'd have been vague about, such as
   "the ring" for "something small". What people do and say stays the same.
 - The narrator is surprised only by a secret that explains a scene you've read, and each surprise in
-  an evening is milder than the last.
+  an evening is milder than the last. A secret that comes first gets a hint of what's to come.
 - A scene in which the dessert or the coffee arrives is the first of its course, and one in which
   guests go home is the last of the evening.
 - Every sink has a cracked glass and an untouched plate, though not always for the same reasons.
@@ -32,6 +36,7 @@
 - A typed word fits a dish if it's a word of its name, or three or more letters from the start or the
   end of one. So `spoon` fits the soup spoons and the teaspoon.
 - Words that fit several dirty dishes get a question, and wash nothing.
+- `any` follows from the evening's number, so the same lines always give the same story.
 - The end of the input is the same as `quit`. Stopping early gives an ending that names the unsolved
   dishes, and tells no secrets. It says that you have no questions only if no plot is half told.
 - The story's last paragraph belongs to the last plot whose three dishes were all washed, if any.

@@ -22,12 +22,12 @@ These hold for any evening and any order. They don't rule out a crash.
 
 - A dish that's in the sink is never refused, and one that has been washed is never told again.
 - Washing doesn't change the record of what happened at the party. A dish's scene is written from its
-  own script, and each blank for a guest, a food or a plot's detail gets the same one in any order.
-- When the narrator asks what to call a guest, it gets an introduction the first time in the story,
-  and the bare name every time after that.
-- The choice between "earlier" and "later", and the minutes between the two scenes, match the
-  timeline, measured from the dish that was washed last. The narrator asks for a script's "had"
-  wording just when the scene came before that one.
+  own script, and each blank for a name, a food or a plot's detail gets the same one in any order.
+- When the narrator asks what to call a guest, it gets their name and description the first time in
+  the story, and the bare name every time after that.
+- A scene's lead-in has "earlier" if it came before the dish that was washed last, and "later" if it
+  came after, and goes by the true number of minutes between them. The narrator asks for a script's
+  "had" wording just when the scene came before that one.
 - For a guest's habit, the weather and the neighbors, the narrator only chooses "again", "still",
   "already", "not yet", "stopped" or "not for the last time" when that's true of the timeline and of
   a dish that you've washed.
@@ -43,12 +43,14 @@ fills in a script. They stop at the narrator's choices, and take the evening as 
 
 ## What's only tested
 - **Turning the choices into sentences:** reading a script's marks, the words for each choice, the
-  lead-ins ("Half an hour later, with the soup still on the table"), and putting the paragraphs
-  together. The story is compared word for word with a plain narrator's, in src/model.tests, for
-  generated evenings and orders, and for every plot in every order of its own dishes. Other tests read
-  the prose as a reader would, and hold its words about time against the timeline.
+  rest of a lead-in ("Half an hour", "with the soup still on the table"), and putting the paragraphs
+  together. So it's tested, and not proved, that the printed words keep a secret. The story is
+  compared word for word with a plain narrator's, in src/model.tests, for generated evenings and
+  orders, and for every plot in every order of its own dishes. Other tests read the prose as a reader
+  would, and hold its words about time against the timeline.
 - **Making an evening,** including that the sink has each scene once and no two at the same time, and
-  looking up a dish's script and its cast.
+  that a scene which has to begin or end its course does. So is looking up a dish's script, its cast
+  and a guest's pronouns.
 - **The commands, the menu, the printing and the ending's summary,** and that a finished plot does get
   its afterword.
 - **The plots' scripts.** Both tenses have the same verb, and no pair of wordings changes a name or a
@@ -63,3 +65,4 @@ It's also checked as the program runs that nobody is "he" or "she" before being 
   it can't tell whether the list is right.
 - That a plot's wording doesn't hint too broadly at its secret, and that its scenes and remarks agree
   with each other.
+- That every scene which has to begin or end its course is marked that way.
