@@ -1,25 +1,28 @@
 # Notes
 
 ## Open questions
-- SPEC.md doesn't say who the reader is. Here the reader is the host, who cooked and so missed
-  things that the dishes saw.
-- It doesn't say what "earlier" and "had" are measured from. Here it's the scene that was told just
-  before, and not the latest moment that has been told.
-- It doesn't say how closely the plots and the guests have to fit each other. Here they're drawn
-  separately, so a guest with no room for dinner can bite on the ring in the dessert
-  (`12 --order 2,12`), and a neighbor can borrow a bus fare (`25 --order 5`). Ruling out such pairs
-  would change which party a number gives.
+None.
 
 ## Rules that must always hold
 1. The same things happened at the party, whatever order I wash the dishes in.
 2. When the narrator says earlier, later, again, still, already or not yet, it's true of the evening.
-3. I'm introduced to each guest exactly once, and before anything else is said of them.
+3. I'm introduced to each guest exactly once, and before anything else is said of them. What `who`
+   says is a reminder, and doesn't count as an introduction.
 4. Each dish tells its scene once, and any dish in the sink can be washed next.
 5. The narrator steps back with "had" when a scene came before the last one, and only then.
 6. A scene is a mystery until I've washed the dish that explains it. The narrator never gives that
    secret away first, and never explains a scene that I haven't read.
+7. `rack` and `who` never tell me of a dish I haven't washed, a guest I haven't met or a secret I
+   haven't read, and no reply tells an unmet guest from a stranger.
+8. Asking changes nothing. The story, and what `any` picks, are the same whatever I ask in between.
+9. `later` and `earlier` go the way that they say, and never pass over a dirty dish that fits.
 
 ## Other rules that a reader would notice
+- The reader is the host, who cooked and so missed things that the dishes saw.
+- "Earlier", "later" and "had" are measured from the scene that was told just before, and not from the
+  latest moment that has been told. So are the commands `earlier` and `later`.
+- Plots and guests are drawn separately, so a guest with no room for dinner can bite on the ring in
+  the dessert (`12 --order 2,12`), and a neighbor can borrow a bus fare (`25 --order 5`).
 - A flashback has "had" in its opening sentences, and then relaxes into the simple past. Any scene
   may have a "had" for background, as in "The rain had stopped", which isn't a step back.
 - "Again", "still", "already", "not yet" and "not for the last time" refer only to scenes that have
@@ -36,6 +39,17 @@
 - A typed word fits a dish if it's a word of its name, or three or more letters from the start or the
   end of one. So `spoon` fits the soup spoons and the teaspoon.
 - Words that fit several dirty dishes get a question, and wash nothing.
+- `later` and `earlier` do just what typing the dish's number would. With nothing washed, they take the
+  evening's first scene and its last. If no dish fits, they say so and wash nothing.
+- A dish remembers a guest if its scene names them. The narrator's remarks afterward don't count.
+- `rack` lists the washed dishes by time. A secret's dish has just its time and name. Any other is
+  explained once its secret's dish is washed, and until then has the narrator's question under it,
+  word for word and without any wrong guess.
+- `who` takes the guests in the order that they were met, and each one's dishes by time.
+- After `who`, `who is`, `later` or `earlier`, a name is the whole name of a guest who has been met, in
+  any case. Any other words there get "You haven't come across anybody of that name." `rack` followed
+  by other words isn't a command.
+- Those four commands ignore question marks at the end, and no other line does.
 - `any` follows from the evening's number, so the same lines always give the same story.
 - The end of the input is the same as `quit`. Stopping early gives an ending that names the unsolved
   dishes, and tells no secrets. It says that you have no questions only if no plot is half told.
