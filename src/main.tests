@@ -92,3 +92,44 @@ test "any line gets an answer that fits the screen" (number: u16, lines: List<Te
 
   expect session.is_over
 }
+
+// A reply is what typing a dish's number gives, or these lines, indented, and an empty one.
+type Reply = washes(number: Int) | says(Text)
+
+// Checks all that the program prints, against a run in which only the dishes' numbers are typed.
+fn expect_replies(evening: Str, turns: [(Text, Reply)]) {
+  numbers = turns.map(((_, reply)) => if reply is :washes(number) { "{number}\n" } else { "" })
+  var sections = play(evening, numbers.join("")).split_text("~\n").map(part => Text(part)), at = 0
+  for (_, reply) in turns {
+    match reply {
+      :washes(_) => at += 1
+      :says(text) => for line in text.lines() + [""] {
+        sections[at].add(if line.is_empty() { "\n" } else { "    {line}\n" })
+      }
+    }
+  }
+
+  expect play(evening, turns.map(((line, _)) => "{line}\n").join("")) == sections.join("~\n")
+}
+
+test "'later' goes through the whole evening, and 'earlier' back through it" with scenarios {
+  with_tool(() => {
+    by_time = [6, 8, 10, 5, 7, 9, 4, 2, 1, 11, 12, 3]
+    expect_replies("7", by_time.map(number => (Text("later"), Reply.washes(number))))
+    expect_replies("7", by_time.reversed().map(number => (Text("earlier"), Reply.washes(number))))
+  })
+}
+
+test "'later' and 'earlier' pass over clean dishes, and stop at the ends" with scenarios {
+  with_tool(() => {
+    expect_replies("7", [
+      ("8", :washes(8)),
+      ("earlier", :washes(6)),
+      ("earlier", :says("Nothing in the sink remembers anything earlier than that.")),
+      ("later", :washes(10)),
+      ("3", :washes(3)),
+      ("8", :says("The stranded soup bowl is in the rack, and has nothing more to tell.")),
+      ("later", :says("Nothing in the sink remembers anything later than that.")),
+    ])
+  })
+}

@@ -4,6 +4,7 @@
 import random
 import ./clock { Tick }
 import ./evening { Dish, Evening, Scene, dish_count }
+import ./follow { Direction }
 import ./guests { Company, Seat, guest_count }
 import ./motifs { Backdrop }
 import ./plot { Part }
@@ -81,6 +82,29 @@ pub fn Model.afterword(edit self) -> List<Text> {
   }
 
   []
+}
+
+// Walks along the timeline from the scene that was told last, as far as the first dirty dish.
+pub fn Model.next_dish(self, direction: Direction) -> Dish? {
+  var timeline = @by_time()
+  if direction == :earlier { timeline.reverse() }
+  var has_set_out = @washed.is_empty()
+  for dish in timeline {
+    if has_set_out and not @washed.has(dish) { return dish }
+    if @washed.last() == dish { has_set_out = true }
+  }
+
+  none
+}
+
+// All of the dishes, washed or not.
+fn Model.by_time(self) -> List<Dish> {
+  var timeline = List<Dish>()
+  for tick in 0..clock.tick_count {
+    if @evening.sink.find_where(scene => scene.tick == tick) is some(dish) { timeline.push(dish) }
+  }
+
+  timeline
 }
 
 fn Model.has_read(self, theme: Theme, part: Part) -> Bool {

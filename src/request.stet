@@ -1,10 +1,12 @@
 // Works out what the reader means by a line.
 import ./evening { Dish }
+import ./follow { Direction }
 
 pub type Request =
   | wash(Dish)            // which may be clean already
   | which_of(List<Dish>)  // the words fit several dirty dishes
   | any
+  | follow(Direction)
   | look
   | help
   | quit
@@ -22,8 +24,25 @@ pub fn interpret(line: Str, names: [Text], washed: [Dish]) -> Request {
     "quit" | "q" | "exit" | "bed" | "go to bed" => :quit
     text if text.to_int() is some(number) =>
       by_number(number).map(dish => Request.wash(dish)) else :unknown
-    else => by_name(words, names, washed)
+    else => as_question(words) else by_name(words, names, washed)
   }
+}
+
+// Reads the commands that may end with a question mark.
+fn as_question(words: [Text]) -> Request? {
+  match without_question_mark(words) {
+    ["earlier"] => :follow(:earlier)
+    ["later"] => :follow(:later)
+    else => none
+  }
+}
+
+// The mark may stand alone, or have hidden a small word, as in "later, please?".
+fn without_question_mark(words: [Text]) -> List<Str> {
+  var bare = words.map(word => word[..])
+  last = (bare.pop() else return []).trim_end_chars("?")
+  if not last.is_empty() and not filler.has(last) { bare.push(last) }
+  bare
 }
 
 // Reads a list such as "3,1,12", or returns none unless each item is a different dish.

@@ -39,6 +39,17 @@ test meaning {
   "wash any"                => :any
   "?"                       => :help
   "Go to bed."              => :quit
+  "later"                   => :follow(:later)
+  "Earlier, please"         => :follow(:earlier)
+  "later?"                  => :follow(:later)
+  "later ?"                 => :follow(:later)
+  "later??"                 => :follow(:later)
+  "\"Later, please?!\""     => :follow(:later)
+  "late"                    => :wash(1)
+  "?later"                  => :unknown
+  "plate?"                  => :unknown
+  "any?"                    => :unknown
+  "the?"                    => :unknown
 }
 
 test parse_order {

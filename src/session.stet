@@ -3,6 +3,7 @@
 import random
 import unicode/wrapping
 import ./evening { Dish, Evening }
+import ./follow { Direction }
 import ./narrator { Narrator, Passage }
 import ./request
 
@@ -37,6 +38,7 @@ pub fn Session.respond(edit self, line: Str) -> List<Text> {
   match request.interpret(line, names, @narrator.washed) {
     :wash(dish) => @wash(dish)
     :any => @wash(@rng.choice(@narrator.dirty()) else panic("the last dish ends the session"))
+    :follow(direction) => @follow(direction)
     :which_of(dishes) =>
       aside("Which one: {dishes.map(dish => "the {names[dish]} ({dish + 1})").join(" or ")}?")
     :look => @menu()
@@ -61,6 +63,12 @@ fn Session.wash(edit self, dish: Dish) -> List<Text> {
     else return aside("The {@name(dish)} is in the rack, and has nothing more to tell.")
   lines = lines_of(passage)
   lines + if @narrator.dirty().is_empty() { @end() } else { @menu() }
+}
+
+fn Session.follow(edit self, direction: Direction) -> List<Text> {
+  dish = follow.next_dish(@narrator.evening, @narrator.washed, direction)
+    else return aside("Nothing in the sink remembers anything {direction.name} than that.")
+  @wash(dish)
 }
 
 fn Session.name(self, dish: Dish) -> Text { @narrator.evening.beat(dish).dish }

@@ -2,7 +2,7 @@
 import ./ending
 import ./model { Model, Stamina, shuffled }
 
-type Move = by_number(Dish) | by_name(Dish) | any | look | nonsense
+type Move = by_number(Dish) | by_name(Dish) | any | follow(Direction) | look | nonsense
 
 // The story's paragraphs in these lines, unwrapped.
 fn paragraphs(lines: [Text]) -> List<Text> {
@@ -38,6 +38,7 @@ test "a session tells each dish that's picked, once, and shows the rest" (
       :by_number(dish) => "{dish + 1}"
       :by_name(dish) => "wash the {party.beat(dish).dish}"
       :any => "any"
+      :follow(direction) => direction.name
       :look => "look"
       :nonsense => "walrus"
     })
@@ -45,6 +46,7 @@ test "a session tells each dish that's picked, once, and shows the rest" (
     picked: Dish? = match move {
       :by_number(dish) | :by_name(dish) => if washed.has(dish) { none } else { dish }
       :any => session.narrator.washed.get(washed.size) else panic("'any' washes something")
+      :follow(direction) => plain.next_dish(direction)
       :look | :nonsense => none
     }
 
