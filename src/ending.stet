@@ -45,13 +45,11 @@ table verdict(mysteries: Int) -> Str {
 fn left_to_soak(evening: Evening, told: [Dish]) -> Text {
   left = if told.size == dish_count - 1 { "the last dish" } else { "the rest" }
   unsolved = mysteries(evening, told).filter(dish => not has_secret(evening, told, dish))
-  names = unsolved.map(dish => "the {evening.beat(dish).dish}")
-  "You leave {left} to soak. " + match names {
+  "You leave {left} to soak. " + match unsolved {
     [] if told.all(dish => is_plot_finished(evening, told, dish)) =>
       "You have no questions, and would like to keep it that way."
     [] => "There is more to what you have found out, but it will keep."
-    [name] => "You will lie awake over {name}."
-    [.., last] => "You will lie awake over {names[..names.size - 1].join(", ")} and {last}."
+    else => "You will lie awake over {evening.in_words(unsolved)}."
   }
 }
 

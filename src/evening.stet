@@ -1,9 +1,10 @@
 // What happened at the party. An evening is settled by its number, before any dish is washed.
 import random
 import ./clock { Course, Tick, ticks_per_course }
-import ./guests { Guests, guest_count }
+import ./guests { Guests, Seat, guest_count }
 import ./motifs { Backdrop, Habit }
 import ./plot { Beat, Part, Plot }
+import ./script { Role }
 import ./themes { Theme }
 
 pub const dish_count = 12
@@ -61,6 +62,22 @@ pub fn Evening.strand(self, theme: Theme) -> read Strand { @strands[Int(theme)] 
 
 pub fn Evening.beat(self, dish: Dish) -> read Beat {
   @strand(@sink[dish].theme).plot.beat(@sink[dish].part)
+}
+
+// Whether the dish's scene names this guest. A plot's guests needn't be in all of its scenes.
+pub fn Evening.is_named_in(self, dish: Dish, seat: Seat) -> Bool {
+  Role.all.any(role => {
+    @sink[dish].theme.seat(role) == seat and script.has_name(@beat(dish).action, role)
+  })
+}
+
+// As in "the ladle, the sugar bowl and the cracked glass".
+pub fn Evening.in_words(self, listed: [Dish]) -> Text {
+  require not listed.is_empty()
+
+  names = listed.map(dish => "the {@beat(dish).dish}")
+  last = names.size - 1
+  if last == 0 { names[0] } else { "{names[..last].join(", ")} and {names[last]}" }
 }
 
 fn pick<T: Copy>(edit rng: random.Rng, choices: [T]) -> T { choices[rng.below(choices.size)] }

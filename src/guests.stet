@@ -1,5 +1,6 @@
 // Who came to dinner, and who the reader has met. A guest's name is private to this module, so the
 // only way to get it into the story is `Company.mention`, which introduces them if it has to.
+// Replies get it from `Company.acquaintances`, which leaves out whoever hasn't been met.
 import random
 
 pub const guest_count = 5
@@ -92,4 +93,28 @@ pub fn Company.pronouns(self, seat: Seat) -> Pronouns {
   require @has_met(seat)
 
   @guests[seat].pronouns
+}
+
+// What the reader has been told of a guest.
+pub data Acquaintance { seat: Seat, name: Text, introduction: Text }
+
+// The guests that the reader has met, in that order. This doesn't count as mentioning them.
+pub fn Company.acquaintances(self) -> List<Acquaintance> {
+  var met = List<Acquaintance>()
+  for mention in @mentions {
+    if met.any(known => known.seat == mention.seat) { continue }
+    guest = @guests[mention.seat]
+    met.push(Acquaintance {
+      seat: mention.seat,
+      name: guest.name,
+      introduction: introduction(guest),
+    })
+  }
+
+  met
+}
+
+// Returns none for a guest who hasn't been met, just as for a stranger.
+pub fn Company.recognize(self, name: Str) -> Acquaintance? {
+  @acquaintances().first_where(known => known.name.lower_ascii() == name.lower_ascii())
 }

@@ -133,3 +133,62 @@ test "'later' and 'earlier' pass over clean dishes, and stop at the ends" with s
     ])
   })
 }
+
+const stranger = Reply.says("You haven't come across anybody of that name.")
+
+test "'who' reminds me of the guests that I've met" with scenarios {
+  with_tool(() => {
+    expect_replies("7", [
+      ("who", :says("You haven't come across anybody yet.")),
+      ("who Gus", stranger),
+      ("3", :washes(3)),
+      ("7", :washes(7)),
+      ("8", :washes(8)),
+      (
+        "who",
+        :says("""
+          Lorcan, a vet who talks to people in the same voice, is remembered by
+          the ladle.
+
+          Winifred, your cousin on the loud side of the family, is remembered by
+          the ladle.
+
+          Felix, a neighbor you invite so as not to get complaints, is remembered
+          by the stranded soup bowl and the untouched plate.
+
+          Odile, the only colleague you kept from the old job, is remembered by
+          the untouched plate.
+          """),
+      ),
+    ])
+  })
+}
+
+test "'who' takes the whole name of a guest that I've met" with scenarios {
+  with_tool(() => {
+    expect_replies("7", [
+      ("9", :washes(9)),
+      ("2", :washes(2)),
+      ("12", :washes(12)),
+      (
+        "who is Odile?",
+        :says("""
+          Odile, the only colleague you kept from the old job, is remembered by
+          the cracked glass, the serving spoon and the brandy tumbler.
+          """),
+      ),
+      (
+        "who LORCAN",
+        :says("""
+          Lorcan, a vet who talks to people in the same voice, is remembered by
+          the serving spoon.
+          """),
+      ),
+      ("who Felix", stranger),
+      ("who Bob", stranger),
+      ("who Odi", stranger),
+      ("who is", stranger),
+      ("who Gus Odile", stranger),
+    ])
+  })
+}

@@ -47,6 +47,7 @@ pub type Model {
   people: List<Person>,
   washed: List<Dish> = [],
   met: List<Seat> = [],
+  story: Text = "",
   surprises_left: List<Text> = surprises,
 }
 
@@ -69,6 +70,7 @@ pub fn Model.wash(edit self, dish: Dish) -> List<Text> {
   remarks = if scene.part == :secret { @explain(scene.theme) } else { @react(scene) }
   paragraphs = (scripts + remarks).map(script => @fill_in(scene.theme, script))
   @washed.push(dish)
+  @story.add(paragraphs.join(" "))
   paragraphs
 }
 
@@ -95,6 +97,30 @@ pub fn Model.next_dish(self, direction: Direction) -> Dish? {
   }
 
   none
+}
+
+// The paragraphs that "who" gives, for everybody or for one name.
+pub fn Model.who(self, name: Text?) -> List<Text> {
+  met = @people
+    .filter(person => @story.contains(person.name))
+    .sorted_by(person => @story.cut_text(person.name).0.size)
+  asked = met.filter(person => name is none or name == person.name)
+  if asked.is_empty() {
+    return ["You haven't come across anybody {if name is none { "yet" } else { "of that name" }}."]
+  }
+
+  asked.map(person => {
+    dishes = @by_time().filter(dish => @washed.has(dish) and @scene_of(dish).contains(person.name))
+    list = dishes.map(dish => "the {@evening.beat(dish).dish}").join(", ")
+    (most, last) = list.cut_last(',')
+    "{person.introduction} is remembered by {most}{last.map(rest => " and{rest}") else ""}."
+  })
+}
+
+// The scene as it would be told if this dish were washed first.
+fn Model.scene_of(self, dish: Dish) -> Text {
+  var fresh = Model { evening: @evening, people: @people }
+  fresh.wash(dish)[1]
 }
 
 // All of the dishes, washed or not.

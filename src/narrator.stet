@@ -15,7 +15,7 @@ pub data Passage { at_sink: Text, scene: Text, remarks: List<Text> }
 pub type Narrator {
   pub readonly evening: Evening,
   pub readonly washed: List<Dish> = [],  // in the order of washing
-  company: Company,
+  pub readonly company: Company,
 }
   // No scene is told twice.
   claim every dish in @washed { @washed.count(other => other == dish) == 1 }

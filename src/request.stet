@@ -7,6 +7,7 @@ pub type Request =
   | which_of(List<Dish>)  // the words fit several dirty dishes
   | any
   | follow(Direction)
+  | who(name: Text?)  // which may be any words at all
   | look
   | help
   | quit
@@ -30,11 +31,18 @@ pub fn interpret(line: Str, names: [Text], washed: [Dish]) -> Request {
 
 // Reads the commands that may end with a question mark.
 fn as_question(words: [Text]) -> Request? {
-  match without_question_mark(words) {
+  bare = without_question_mark(words)
+  match bare {
     ["earlier"] => :follow(:earlier)
     ["later"] => :follow(:later)
+    ["who", "is", _, ..] => :who(as_name(bare[2..]))
+    ["who", ..] => :who(as_name(bare[1..]))
     else => none
   }
+}
+
+fn as_name(words: [Str]) -> Text? {
+  if words.is_empty() { none } else { words.join(" ") }
 }
 
 // The mark may stand alone, or have hidden a small word, as in "later, please?".

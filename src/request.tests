@@ -22,34 +22,42 @@ const sink: List<Text> = [
 fn meaning(line: Str) -> Request { interpret(line, sink, [4]) }
 
 test meaning {
-  "1"                       => :wash(0)
-  " 12. "                   => :wash(11)
-  "0"                       => :unknown
-  "13"                      => :unknown
-  "-9223372036854775808"    => :unknown
-  "99999999999999999999999" => :unknown
-  "Wash the CRACKED glass!" => :wash(0)
-  "plate"                   => :wash(1)
-  "saucer"                  => :which_of([2, 3])
-  "mint saucer"             => :wash(3)
-  "cup"                     => :wash(5)
-  "egg cup"                 => :wash(4)
-  "cracked plate"           => :unknown
-  ""                        => :look
-  "wash any"                => :any
-  "?"                       => :help
-  "Go to bed."              => :quit
-  "later"                   => :follow(:later)
-  "Earlier, please"         => :follow(:earlier)
-  "later?"                  => :follow(:later)
-  "later ?"                 => :follow(:later)
-  "later??"                 => :follow(:later)
-  "\"Later, please?!\""     => :follow(:later)
-  "late"                    => :wash(1)
-  "?later"                  => :unknown
-  "plate?"                  => :unknown
-  "any?"                    => :unknown
-  "the?"                    => :unknown
+  "1"                        => :wash(0)
+  " 12. "                    => :wash(11)
+  "0"                        => :unknown
+  "13"                       => :unknown
+  "-9223372036854775808"     => :unknown
+  "99999999999999999999999"  => :unknown
+  "Wash the CRACKED glass!"  => :wash(0)
+  "plate"                    => :wash(1)
+  "saucer"                   => :which_of([2, 3])
+  "mint saucer"              => :wash(3)
+  "cup"                      => :wash(5)
+  "egg cup"                  => :wash(4)
+  "cracked plate"            => :unknown
+  ""                         => :look
+  "wash any"                 => :any
+  "?"                        => :help
+  "Go to bed."               => :quit
+  "later"                    => :follow(:later)
+  "Earlier, please"          => :follow(:earlier)
+  "later?"                   => :follow(:later)
+  "later ?"                  => :follow(:later)
+  "later??"                  => :follow(:later)
+  "\"Later, please?!\""      => :follow(:later)
+  "late"                     => :wash(1)
+  "?later"                   => :unknown
+  "plate?"                   => :unknown
+  "any?"                     => :unknown
+  "who"                      => :who(none)
+  "Who?"                     => :who(none)
+  "who GUS"                  => :who("gus")
+  "Who is Gus, please?"      => :who("gus")
+  "who is"                   => :who("is")
+  "who was Gus"              => :who("was gus")
+  "who is the cracked glass" => :who("cracked glass")
+  "whose"                    => :unknown
+  "the?"                     => :unknown
 }
 
 test parse_order {

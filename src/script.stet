@@ -39,6 +39,11 @@ pub fn pieces_of(script: Script, wording: Wording) -> List<Piece> {
   parse(script, wording) else panic("a Script is well formed in every wording")
 }
 
+// Whether the script has a blank for this role's name. No pair of wordings differs in that.
+pub fn has_name(script: Script, role: Role) -> Bool {
+  script.contains("<{role.name.upper_ascii()}>")
+}
+
 fn parse(text: Str, wording: Wording) -> List<Piece>? {
   in_tense = try choose(text, '[', ']', wording.steps_back)
   chosen = try choose(in_tense, '(', ')', wording.knows_secret)

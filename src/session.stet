@@ -4,8 +4,10 @@ import random
 import unicode/wrapping
 import ./evening { Dish, Evening }
 import ./follow { Direction }
+import ./guests { Acquaintance }
 import ./narrator { Narrator, Passage }
 import ./request
+import ./stock
 
 const width = 76
 const indent = "    "
@@ -31,6 +33,8 @@ const instructions = """
   to see the sink, or "quit" to go to bed.
   """
 
+const stranger = "You haven't come across anybody of that name."
+
 pub fn Session.respond(edit self, line: Str) -> List<Text> {
   require not @is_over
 
@@ -41,6 +45,8 @@ pub fn Session.respond(edit self, line: Str) -> List<Text> {
     :follow(direction) => @follow(direction)
     :which_of(dishes) =>
       aside("Which one: {dishes.map(dish => "the {names[dish]} ({dish + 1})").join(" or ")}?")
+    :who(none) => @everybody()
+    :who(some(name)) => @reminder(@narrator.company.recognize(name) else return aside(stranger))
     :look => @menu()
     :help => aside(instructions)
     :quit => @end()
@@ -69,6 +75,18 @@ fn Session.follow(edit self, direction: Direction) -> List<Text> {
   dish = follow.next_dish(@narrator.evening, @narrator.washed, direction)
     else return aside("Nothing in the sink remembers anything {direction.name} than that.")
   @wash(dish)
+}
+
+fn Session.everybody(self) -> List<Text> {
+  met = @narrator.company.acquaintances()
+  if met.is_empty() { return aside("You haven't come across anybody yet.") }
+  met.flat_map(guest => @reminder(guest))
+}
+
+// A guest is only ever introduced in a scene, so some washed dish remembers them.
+fn Session.reminder(self, guest: Acquaintance) -> List<Text> {
+  dishes = stock.remembering(@narrator.evening, @narrator.washed, guest.seat)
+  aside("{guest.introduction} is remembered by {@narrator.evening.in_words(dishes)}.")
 }
 
 fn Session.name(self, dish: Dish) -> Text { @narrator.evening.beat(dish).dish }

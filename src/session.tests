@@ -1,6 +1,6 @@
 // These tests read what a session prints, and hold it to the plain model.
 import ./ending
-import ./model { Model, Stamina, shuffled }
+import ./model { Model, Stamina, people_at, shuffled }
 
 type Move = by_number(Dish) | by_name(Dish) | any | follow(Direction) | look | nonsense
 
@@ -102,4 +102,25 @@ test "words that fit several dirty dishes get a question, and wash nothing" {
   _ = session.respond("1")
   _ = session.respond("bowl")
   expect session.narrator.washed == [0, 7]
+}
+
+// The paragraphs of a reply, unwrapped. All of it has to be indented, and end with an empty line.
+fn asides(reply: [Text]) -> List<Text> {
+  expect reply.last() == "" and reply.all(row => row.size <= 76)
+  expect reply.all(row => row.is_empty() or row.starts_with("    "))
+  paragraphs(reply.map(row => Text(row.trim_prefix("    "))))
+}
+
+test "'who' says what the plain model does" (number: u16, seed: Int, stamina: Stamina) {
+  var session = Session(number), plain = Model(Evening(number))
+  for dish in shuffled(seed)[..stamina] {
+    expect asides(session.respond("who")) == plain.who(none)
+    _ = session.respond("{dish + 1}")
+    _ = plain.wash(dish)
+  }
+
+  if session.is_over { return }
+  for name in people_at(Evening(number)).map(person => person.name) + ["Bob"] {
+    expect asides(session.respond("who is {name}?")) == plain.who(name)
+  }
 }
