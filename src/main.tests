@@ -192,3 +192,22 @@ test "'who' takes the whole name of a guest that I've met" with scenarios {
     ])
   })
 }
+
+test "a name after 'later' or 'earlier' follows one guest" with scenarios {
+  with_tool(() => {
+    expect_replies("7", [
+      ("later Gus", stranger),
+      ("earlier Bob", stranger),
+      ("9", :washes(9)),
+      ("later Gus", :washes(4)),
+      ("later gus", :washes(2)),
+      ("later Gus", :washes(11)),
+      ("later Gus", :washes(12)),
+      ("later Gus", :says("Nothing in the sink remembers Gus later than that.")),
+      ("earlier Gus", :washes(5)),
+      ("earlier Gus", :says("Nothing in the sink remembers Gus earlier than that.")),
+      ("later Felix", stranger),
+      ("earlier Lorcan", :washes(10)),
+    ])
+  })
+}

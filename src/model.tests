@@ -86,23 +86,29 @@ pub fn Model.afterword(edit self) -> List<Text> {
   []
 }
 
-// Walks along the timeline from the scene that was told last, as far as the first dirty dish.
-pub fn Model.next_dish(self, direction: Direction) -> Dish? {
+// Walks along the timeline from the scene that was told last, as far as the first dish that fits.
+pub fn Model.next_dish(self, direction: Direction, name: Text?) -> Dish? {
+  if name is some(guest) and not @has_come_across(guest) { return none }
   var timeline = @by_time()
   if direction == :earlier { timeline.reverse() }
   var has_set_out = @washed.is_empty()
   for dish in timeline {
-    if has_set_out and not @washed.has(dish) { return dish }
+    if has_set_out and not @washed.has(dish) {
+      if name is not some(guest) or @scene_of(dish).contains(guest) { return dish }
+    }
+
     if @washed.last() == dish { has_set_out = true }
   }
 
   none
 }
 
+pub fn Model.has_come_across(self, name: Str) -> Bool { @story.contains(name) }
+
 // The paragraphs that "who" gives, for everybody or for one name.
 pub fn Model.who(self, name: Text?) -> List<Text> {
   met = @people
-    .filter(person => @story.contains(person.name))
+    .filter(person => @has_come_across(person.name))
     .sorted_by(person => @story.cut_text(person.name).0.size)
   asked = met.filter(person => name is none or name == person.name)
   if asked.is_empty() {

@@ -6,8 +6,8 @@ pub type Request =
   | wash(Dish)            // which may be clean already
   | which_of(List<Dish>)  // the words fit several dirty dishes
   | any
-  | follow(Direction)
-  | who(name: Text?)  // which may be any words at all
+  | follow(direction: Direction, name: Text?)
+  | who(name: Text?)  // a name may be any words at all
   | look
   | help
   | quit
@@ -33,8 +33,8 @@ pub fn interpret(line: Str, names: [Text], washed: [Dish]) -> Request {
 fn as_question(words: [Text]) -> Request? {
   bare = without_question_mark(words)
   match bare {
-    ["earlier"] => :follow(:earlier)
-    ["later"] => :follow(:later)
+    ["earlier", ..] => :follow(:earlier, as_name(bare[1..]))
+    ["later", ..] => :follow(:later, as_name(bare[1..]))
     ["who", "is", _, ..] => :who(as_name(bare[2..]))
     ["who", ..] => :who(as_name(bare[1..]))
     else => none

@@ -39,12 +39,16 @@ test meaning {
   "wash any"                 => :any
   "?"                        => :help
   "Go to bed."               => :quit
-  "later"                    => :follow(:later)
-  "Earlier, please"          => :follow(:earlier)
-  "later?"                   => :follow(:later)
-  "later ?"                  => :follow(:later)
-  "later??"                  => :follow(:later)
-  "\"Later, please?!\""      => :follow(:later)
+  "later"                    => :follow(:later, none)
+  "Earlier, please"          => :follow(:earlier, none)
+  "later?"                   => :follow(:later, none)
+  "later ?"                  => :follow(:later, none)
+  "later??"                  => :follow(:later, none)
+  "\"Later, please?!\""      => :follow(:later, none)
+  "later Gus"                => :follow(:later, "gus")
+  "Earlier, GUS?"            => :follow(:earlier, "gus")
+  "later is Gus"             => :follow(:later, "is gus")
+  "later 3"                  => :follow(:later, "3")
   "late"                     => :wash(1)
   "?later"                   => :unknown
   "plate?"                   => :unknown

@@ -42,7 +42,9 @@ pub fn Session.respond(edit self, line: Str) -> List<Text> {
   match request.interpret(line, names, @narrator.washed) {
     :wash(dish) => @wash(dish)
     :any => @wash(@rng.choice(@narrator.dirty()) else panic("the last dish ends the session"))
-    :follow(direction) => @follow(direction)
+    :follow(direction, none) => @follow(direction, none)
+    :follow(direction, some(name)) =>
+      @follow(direction, @narrator.company.recognize(name) else return aside(stranger))
     :which_of(dishes) =>
       aside("Which one: {dishes.map(dish => "the {names[dish]} ({dish + 1})").join(" or ")}?")
     :who(none) => @everybody()
@@ -71,9 +73,10 @@ fn Session.wash(edit self, dish: Dish) -> List<Text> {
   lines + if @narrator.dirty().is_empty() { @end() } else { @menu() }
 }
 
-fn Session.follow(edit self, direction: Direction) -> List<Text> {
-  dish = follow.next_dish(@narrator.evening, @narrator.washed, direction)
-    else return aside("Nothing in the sink remembers anything {direction.name} than that.")
+fn Session.follow(edit self, direction: Direction, guest: Acquaintance?) -> List<Text> {
+  sought = guest?.name else "anything"
+  dish = follow.next_dish(@narrator.evening, @narrator.washed, direction, guest?.seat)
+    else return aside("Nothing in the sink remembers {sought} {direction.name} than that.")
   @wash(dish)
 }
 

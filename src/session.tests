@@ -1,8 +1,9 @@
 // These tests read what a session prints, and hold it to the plain model.
 import ./ending
+import ./guests { Seat }
 import ./model { Model, Stamina, people_at, shuffled }
 
-type Move = by_number(Dish) | by_name(Dish) | any | follow(Direction) | look | nonsense
+type Move = by_number(Dish) | by_name(Dish) | any | follow(Direction, Seat?) | look | nonsense
 
 // The story's paragraphs in these lines, unwrapped.
 fn paragraphs(lines: [Text]) -> List<Text> {
@@ -24,6 +25,8 @@ fn expected_menu(party: Evening, washed: [Dish]) -> Text {
   dirty.map(dish => "{dish + 1} {party.beat(dish).dish}").join(" ")
 }
 
+fn name_at(party: Evening, seat: Seat?) -> Text? { people_at(party)[try seat].name }
+
 test "a session tells each dish that's picked, once, and shows the rest" (
   number: u16,
   moves: List<Move>,
@@ -38,7 +41,7 @@ test "a session tells each dish that's picked, once, and shows the rest" (
       :by_number(dish) => "{dish + 1}"
       :by_name(dish) => "wash the {party.beat(dish).dish}"
       :any => "any"
-      :follow(direction) => direction.name
+      :follow(direction, seat) => "{direction.name} {name_at(party, seat) else ""}"
       :look => "look"
       :nonsense => "walrus"
     })
@@ -46,7 +49,7 @@ test "a session tells each dish that's picked, once, and shows the rest" (
     picked: Dish? = match move {
       :by_number(dish) | :by_name(dish) => if washed.has(dish) { none } else { dish }
       :any => session.narrator.washed.get(washed.size) else panic("'any' washes something")
-      :follow(direction) => plain.next_dish(direction)
+      :follow(direction, seat) => plain.next_dish(direction, name_at(party, seat))
       :look | :nonsense => none
     }
 
@@ -122,5 +125,35 @@ test "'who' says what the plain model does" (number: u16, seed: Int, stamina: St
   if session.is_over { return }
   for name in people_at(Evening(number)).map(person => person.name) + ["Bob"] {
     expect asides(session.respond("who is {name}?")) == plain.who(name)
+  }
+}
+
+test "following a guest is just like typing the number of the model's dish" (
+  number: u16,
+  seed: Int,
+  stamina: Stamina,
+) {
+  party = Evening(number)
+  var session = Session(number), plain = Model(party)
+  for dish in shuffled(seed)[..stamina] {
+    _ = session.respond("{dish + 1}")
+    _ = plain.wash(dish)
+  }
+
+  if session.is_over { return }
+  for name in people_at(party).map(person => person.name) + ["Bob"] {
+    for direction in Direction.all {
+      var following = copy session, typing = copy session
+      reply = following.respond("{direction.name} {name.upper_ascii()}")
+      if plain.next_dish(direction, name) is some(dish) {
+        expect reply == typing.respond("{dish + 1}")
+      } else if plain.has_come_across(name) {
+        expect asides(reply) == ["Nothing in the sink remembers {name} {direction.name} than that."]
+      } else {
+        expect asides(reply) == ["You haven't come across anybody of that name."]
+      }
+
+      expect following.narrator.washed == typing.narrator.washed
+    }
   }
 }
