@@ -79,9 +79,17 @@ table span(minutes: Int) -> Str {
   else      => "More than three hours"
 }
 
+// As in "8:10".
+pub fn in_figures(tick: Tick) -> Text {
+  minute = minute_at(tick)
+  "{minute / 60}:{(minute % 60).zero_pad(2)}"
+}
+
+fn minute_at(tick: Tick) -> Int { start_minute + tick * minutes_per_tick }
+
 fn time_of_day(tick: Tick) -> Text {
   hours: List<Text> = ["seven", "eight", "nine", "ten", "eleven"]
-  minute = start_minute + tick * minutes_per_tick
+  minute = minute_at(tick)
   hour = minute / 60 - 7
   match minute % 60 {
     0 => "{hours[hour]} o'clock"

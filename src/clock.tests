@@ -73,3 +73,11 @@ test "every lead-in names the course that the scene is in" {
     }
   }
 }
+
+test in_figures {
+  0  => "7:30"
+  3  => "8:00"
+  14 => "9:50"
+  15 => "10:00"
+  23 => "11:20"
+}

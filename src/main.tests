@@ -211,3 +211,81 @@ test "a name after 'later' or 'earlier' follows one guest" with scenarios {
     ])
   })
 }
+
+test "'rack' lists the washed dishes by time, with the questions that are open" with scenarios {
+  with_tool(() => {
+    expect_replies("7", [
+      ("rack", :says("The rack is empty.")),
+      ("3", :washes(3)),
+      ("7", :washes(7)),
+      ("8", :washes(8)),
+      (
+        "rack",
+        :says("""
+          In the rack, in the order that things happened:
+           8:10 stranded soup bowl
+           8:50 untouched plate, explained by the stranded soup bowl
+          11:20 ladle, unexplained
+                They have one refrigerator. Why two jars?
+          """),
+      ),
+    ])
+  })
+}
+
+test "'rack' leaves out a wrong guess, and drops the questions once they're answered"
+    with scenarios {
+  with_tool(() => {
+    expect_replies("7", [
+      ("9", :washes(9)),
+      ("2", :washes(2)),
+      (
+        "the rack",
+        :says("""
+          In the rack, in the order that things happened:
+           9:00 cracked glass, unexplained
+                It is a funny story. You have always thought so. What does Odile
+                hear in it?
+           9:50 serving spoon, unexplained
+                It was like the moment in a trial when the lawyer has no further
+                questions. But what is the charge?
+          """),
+      ),
+      ("12", :washes(12)),
+      (
+        "Rack?",
+        :says("""
+          In the rack, in the order that things happened:
+           9:00 cracked glass, explained by the brandy tumbler
+           9:50 serving spoon, explained by the brandy tumbler
+          10:50 brandy tumbler
+          """),
+      ),
+    ])
+  })
+}
+
+test "'later' goes on from the scene told last, whatever 'rack' has shown" with scenarios {
+  with_tool(() => {
+    nothing_later = Reply.says("Nothing in the sink remembers anything later than that.")
+    expect_replies("7", [
+      ("earlier", :washes(3)),
+      ("later", nothing_later),
+      ("earlier", :washes(12)),
+      ("Earlier, please", :washes(11)),
+      (
+        "rack",
+        :says("""
+          In the rack, in the order that things happened:
+          10:30 chewed teaspoon, unexplained
+                It was a perfectly ordinary compliment, and you thought that you
+                took it well. What was the joke?
+          10:50 brandy tumbler
+          11:20 ladle, unexplained
+                They have one refrigerator. Why two jars?
+          """),
+      ),
+      ("later", nothing_later),
+    ])
+  })
+}

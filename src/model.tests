@@ -103,6 +103,29 @@ pub fn Model.next_dish(self, direction: Direction, name: Text?) -> Dish? {
   none
 }
 
+// The lines that "rack" gives, with each question on one line.
+pub fn Model.rack(self) -> List<Text> {
+  if @washed.is_empty() { return ["The rack is empty."] }
+  var lines: List<Text> = ["In the rack, in the order that things happened:"]
+  for dish in @by_time().filter(dish => @washed.has(dish)) {
+    scene = @evening.sink[dish]
+    plot = @evening.strand(scene.theme).plot
+    tens = scene.tick + 3  // of minutes since seven o'clock
+    line = "{"{7 + tens / 6}".pad_start(2)}:{tens % 6}0 {@evening.beat(dish).dish}"
+    if scene.part == :secret {
+      lines.push(line)
+    } else if @has_read(scene.theme, :secret) {
+      lines.push("{line}, explained by the {plot.secret.dish}")
+    } else {
+      var again = copy self
+      question = again.fill_in(scene.theme, plot.clue(scene.part).question)
+      lines += ["{line}, unexplained", "      {question}"]
+    }
+  }
+
+  lines
+}
+
 pub fn Model.has_come_across(self, name: Str) -> Bool { @story.contains(name) }
 
 // The paragraphs that "who" gives, for everybody or for one name.

@@ -14,7 +14,8 @@ pub data Passage { at_sink: Text, scene: Text, remarks: List<Text> }
 
 pub type Narrator {
   pub readonly evening: Evening,
-  pub readonly washed: List<Dish> = [],  // in the order of washing
+  pub readonly washed: List<Dish> = [],       // in the order of washing
+  pub readonly passages: List<Passage> = [],  // what each of those dishes told
   pub readonly company: Company,
 }
   // No scene is told twice.
@@ -120,6 +121,7 @@ pub fn Narrator.wash(edit self, dish: Dish) -> Passage? {
   told = @washed.map(other => @evening.sink[other])
   passage = tell(edit @company, @evening, told, dish)
   @washed.push(dish)
+  @passages.push(passage)
   passage
 }
 

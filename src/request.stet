@@ -7,6 +7,7 @@ pub type Request =
   | which_of(List<Dish>)  // the words fit several dirty dishes
   | any
   | follow(direction: Direction, name: Text?)
+  | rack
   | who(name: Text?)  // a name may be any words at all
   | look
   | help
@@ -35,6 +36,7 @@ fn as_question(words: [Text]) -> Request? {
   match bare {
     ["earlier", ..] => :follow(:earlier, as_name(bare[1..]))
     ["later", ..] => :follow(:later, as_name(bare[1..]))
+    ["rack"] => :rack
     ["who", "is", _, ..] => :who(as_name(bare[2..]))
     ["who", ..] => :who(as_name(bare[1..]))
     else => none

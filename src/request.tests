@@ -60,6 +60,9 @@ test meaning {
   "who is"                   => :who("is")
   "who was Gus"              => :who("was gus")
   "who is the cracked glass" => :who("cracked glass")
+  "rack"                     => :rack
+  "The rack?"                => :rack
+  "rack Gus"                 => :unknown
   "whose"                    => :unknown
   "the?"                     => :unknown
 }
@@ -112,7 +115,8 @@ test "a stray word washes nothing" (number: Int) {
   party = Evening(number)
   names = evening.dishes.map(dish => party.beat(dish).dish)
   for line in ["y", "n", "no", "ok", "hi", "go", "up", "and", "read", "rack", "undo", "stop"] {
-    expect interpret(line, names, []) == :unknown
+    expect by_name([line], names, []) == :unknown
+    expect interpret(line, names, []) == if line == "rack" { :rack } else { :unknown }
   }
 }
 

@@ -2,12 +2,13 @@
 // left, and everything else is indented.
 import random
 import unicode/wrapping
+import ./clock
 import ./evening { Dish, Evening }
 import ./follow { Direction }
 import ./guests { Acquaintance }
 import ./narrator { Narrator, Passage }
 import ./request
-import ./stock
+import ./stock { Entry }
 
 const width = 76
 const indent = "    "
@@ -47,6 +48,7 @@ pub fn Session.respond(edit self, line: Str) -> List<Text> {
       @follow(direction, @narrator.company.recognize(name) else return aside(stranger))
     :which_of(dishes) =>
       aside("Which one: {dishes.map(dish => "the {names[dish]} ({dish + 1})").join(" or ")}?")
+    :rack => @rack()
     :who(none) => @everybody()
     :who(some(name)) => @reminder(@narrator.company.recognize(name) else return aside(stranger))
     :look => @menu()
@@ -78,6 +80,25 @@ fn Session.follow(edit self, direction: Direction, guest: Acquaintance?) -> List
   dish = follow.next_dish(@narrator.evening, @narrator.washed, direction, guest?.seat)
     else return aside("Nothing in the sink remembers {sought} {direction.name} than that.")
   @wash(dish)
+}
+
+fn Session.rack(self) -> List<Text> {
+  entries = stock.rack(@narrator)
+  if entries.is_empty() { return aside("The rack is empty.") }
+  rows = entries.flat_map(entry => @rows_of(entry))
+  ["{indent}In the rack, in the order that things happened:"] + rows + [""]
+}
+
+fn Session.rows_of(self, entry: Entry) -> List<Text> {
+  time = clock.in_figures(@narrator.evening.sink[entry.dish].tick)
+  lead = "{indent}{time.pad_start(5)} "
+  name = @name(entry.dish)
+  match entry.standing {
+    :secret => ["{lead}{name}"]
+    :explained(by) => ["{lead}{name}, explained by the {@name(by)}"]
+    :unexplained(question) =>
+      ["{lead}{name}, unexplained"] + indented(question, " ".repeat(lead.size))
+  }
 }
 
 fn Session.everybody(self) -> List<Text> {
@@ -126,8 +147,10 @@ fn prose(paragraphs: [Text]) -> List<Text> {
   paragraphs.flat_map(paragraph => wrap(paragraph, width) + [""])
 }
 
-fn aside(text: Str) -> List<Text> {
-  wrap(text, width - indent.size).map(row => indent + row) + [""]
+fn aside(text: Str) -> List<Text> { indented(text, indent) + [""] }
+
+fn indented(text: Str, margin: Str) -> List<Text> {
+  wrap(text, width - margin.size).map(row => margin + row)
 }
 
 fn wrap(text: Str, columns: Int) -> List<Text> {

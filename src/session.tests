@@ -1,7 +1,9 @@
 // These tests read what a session prints, and hold it to the plain model.
 import ./ending
 import ./guests { Seat }
-import ./model { Model, Stamina, people_at, shuffled }
+import ./model { Model, Stamina, dish_of, people_at, shuffled }
+import ./plot { Part }
+import ./themes { Theme }
 
 type Move = by_number(Dish) | by_name(Dish) | any | follow(Direction, Seat?) | look | nonsense
 
@@ -155,5 +157,46 @@ test "following a guest is just like typing the number of the model's dish" (
 
       expect following.narrator.washed == typing.narrator.washed
     }
+  }
+}
+
+// The lines of a reply to "rack", without their indent, and with each question unwrapped.
+fn rack_lines(reply: [Text]) -> List<Text> {
+  _ = asides(reply)
+  var lines = List<Text>()
+  for index, row in reply[..reply.size - 1] {
+    if row.starts_with(" ".repeat(10)) and reply[index - 1].starts_with(" ".repeat(10)) {
+      // The row above had no room for this row's first word.
+      expect reply[index - 1].size + 1 + row[10..].cut(' ').0.size > 76
+      lines[lines.size - 1].add(row[9..])
+    } else {
+      lines.push(row[4..])
+    }
+  }
+
+  lines
+}
+
+test "'rack' says what the plain model does" (number: u16, seed: Int) {
+  var session = Session(number), plain = Model(Evening(number))
+  for dish in shuffled(seed) {
+    expect rack_lines(session.respond("rack")) == plain.rack()
+    _ = session.respond("{dish + 1}")
+    _ = plain.wash(dish)
+  }
+}
+
+test "every plot is listed in the rack as the model lists it, unexplained and explained" {
+  theme = each(Theme.all)
+  plot = theme.plots()[each(0..theme.plots().size)]
+  var number = 0
+  while Evening(number).strand(theme).plot != plot { number += 1 }
+  party = Evening(number)
+  var session = Session(number), plain = Model(party)
+  for part in [Part.second_clue, :first_clue, :secret] {
+    dish = dish_of(party, theme, part)
+    _ = session.respond("{dish + 1}")
+    _ = plain.wash(dish)
+    expect rack_lines(session.respond("rack")) == plain.rack()
   }
 }
