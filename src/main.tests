@@ -289,3 +289,17 @@ test "'later' goes on from the scene told last, whatever 'rack' has shown" with 
     ])
   })
 }
+
+test "the instructions have the commands, wherever they appear" with scenarios {
+  with_tool(() => {
+    help = """
+      Type a dish's number or part of its name to wash it, "any" to take
+      whatever comes to hand, "look" to see the sink, or "quit" to go to bed.
+      Type "later" or "earlier" to follow the evening, with a name to follow
+      one guest, and "rack" or "who" to take stock.
+      """
+    expect_replies("7", [("help", :says(help))])
+    words = play("7", "walrus\n").words().list().join(" ")
+    expect words.count(help.replace("\n", " ")) == 2
+  })
+}
