@@ -303,3 +303,65 @@ test "the instructions have the commands, wherever they appear" with scenarios {
     expect words.count(help.replace("\n", " ")) == 2
   })
 }
+
+test "'any' picks the same dishes with questions in between" with scenarios {
+  with_tool(() => {
+    expect play("31", "any\n".repeat(3)).contains("31 --order 9,2,12")
+    expect_replies("31", [
+      ("any", :washes(9)),
+      (
+        "who",
+        :says("""
+          Anselm, a dentist you once shared a stuck elevator with, is remembered
+          by the cracked glass.
+
+          Ravi, the only colleague you kept from the old job, is remembered by the
+          cracked glass.
+
+          Lorcan, a piano tuner with opinions about your doorbell, is remembered
+          by the cracked glass.
+          """),
+      ),
+      (
+        "rack",
+        :says("""
+          In the rack, in the order that things happened:
+          10:00 cracked glass, unexplained
+                You have never heard good health wished with such ferocity. What
+                is it that neither of them will be left holding?
+          """),
+      ),
+      ("later Bob", stranger),
+      ("any", :washes(2)),
+      (
+        "rack",
+        :says("""
+          In the rack, in the order that things happened:
+           8:30 breadboard, unexplained
+                You have seen people fight over a bill, but never in silence, and
+                never by way of a loaf. What is in the envelope?
+          10:00 cracked glass, unexplained
+                You have never heard good health wished with such ferocity. What
+                is it that neither of them will be left holding?
+          """),
+      ),
+      ("any", :washes(12)),
+      (
+        "who?",
+        :says("""
+          Anselm, a dentist you once shared a stuck elevator with, is remembered
+          by the breadboard, the chipped carafe and the cracked glass.
+
+          Ravi, the only colleague you kept from the old job, is remembered by the
+          breadboard and the cracked glass.
+
+          Lorcan, a piano tuner with opinions about your doorbell, is remembered
+          by the cracked glass.
+
+          Tobias, a magistrate who cheats at cards, is remembered by the chipped
+          carafe.
+          """),
+      ),
+    ])
+  })
+}

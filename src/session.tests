@@ -200,3 +200,41 @@ test "every plot is listed in the rack as the model lists it, unexplained and ex
     expect rack_lines(session.respond("rack")) == plain.rack()
   }
 }
+
+test "asking changes neither the story nor what 'any' picks" (number: u16) {
+  names = people_at(Evening(number)).map(person => person.name)
+  questions = names.map(name => "who {name}") + ["rack", "who", "later Bob", "earlier Bob"]
+  var curious = Session(number), quiet = Session(number)
+  while not quiet.is_over {
+    for question in questions { _ = curious.respond(question) }
+    expect curious.respond("any") == quiet.respond("any")
+  }
+}
+
+// This goes by what has been printed, and not by the narrator's records.
+test "no reply gives away a dish, a guest or a remark that I haven't read" (
+  number: u16,
+  seed: Int,
+) {
+  party = Evening(number)
+  names = people_at(party).map(person => person.name)
+  order = shuffled(seed)
+  var session = Session(number), story = ""
+  for turn, dish in order {
+    rack = rack_lines(session.respond("rack"))
+    replies = (rack + asides(session.respond("who"))).join(" ")
+    for dirty in order[turn..] { expect not replies.contains(party.beat(dirty).dish) }
+    for question in rack.filter(line => line.starts_with("  ")) {
+      expect story.contains(question.trim())
+    }
+
+    for unmet in names.filter(name => not story.contains(name)) {
+      expect not replies.contains(unmet)
+      for command in ["who", "who is", "later", "earlier"] {
+        expect session.respond("{command} {unmet}") == session.respond("{command} Bob")
+      }
+    }
+
+    story.add(paragraphs(session.respond("{dish + 1}")).join(" "))
+  }
+}

@@ -24,3 +24,14 @@ wait $!
 { head -c 20000000 /dev/zero | tr '\0' x; printf '\n\377\376\ncracked glass\r\n'; } | "$PROGRAM" 7 > noisy
 grep '^[^ ]' out > expected
 grep '^[^ ]' noisy | diff expected -
+
+# Nor do 20 MB of words after a command, or of question marks.
+{
+  for command in who later earlier; do
+    printf '%s ' "$command"; yes Gus | head -c 20000000 | tr '\n' ' '; echo
+  done
+  printf 'cracked glass\nrack'; head -c 20000000 /dev/zero | tr '\0' '?'; echo
+} | "$PROGRAM" 7 > asked
+grep '^[^ ]' asked | diff expected -
+[ "$(grep -c 'anybody of that name' asked)" = 3 ]
+grep -q '9:00 cracked glass, unexplained' asked
