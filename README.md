@@ -44,9 +44,19 @@ These hold for any evening and any order. They don't rule out a crash.
 - The narrator chooses a surprise just when a secret explains a scene that you've read, and goes by
   the true number of mysteries solved before it.
 - A plot's afterword is only written once all three of its dishes have been washed.
+- `later` and `earlier` wash a dirty dish that lies that way from the scene told last, never pass over
+  one that fits, and only wash nothing if none does. Which guests a scene names is only tested.
+- A line that's read as `rack` or `who` changes nothing, not even what `any` will pick. Nor does any
+  other line that washes nothing and doesn't end the story.
+- The rack's entries are just the washed dishes, by time. A dish is explained only by its own secret's
+  dish, once that's washed. Until then it has the first remark that was made when it was washed.
+- The guests for `who` are just those you've met, and the dishes for each are washed ones, by time.
+- A name is recognized just when it's that of a guest you've met. All other names get the same reply,
+  so it can't tell an unmet guest from a stranger.
 
-The proofs start at `Narrator.wash` and `Narrator.epilogue`, and the compiler checks that nothing else
-fills in a script. They stop at the narrator's choices, and take the evening as they find it.
+The story's proofs start at `Narrator.wash` and `Narrator.epilogue`, and the compiler checks that
+nothing else fills in a script. They stop at the narrator's choices, and take the evening as they find
+it. The commands' proofs start once a line has been read, and stop at what a reply is to list.
 
 ## What's only tested
 - **Turning the choices into sentences:** reading a script's marks, the words for each choice, the
@@ -58,8 +68,12 @@ fills in a script. They stop at the narrator's choices, and take the evening as 
 - **Making an evening,** including that the sink has each scene once and no two at the same time, and
   that a scene which has to begin or end its course does. So is looking up a dish's script, its cast
   and a guest's pronouns.
-- **The commands, the menu, the printing and the ending's summary,** and that a finished plot does get
-  its afterword.
+- **Reading a line, the menu, the printing and the ending's summary,** and that a finished plot does
+  get its afterword.
+- **The words of `rack` and `who`,** including the times, the order of the guests, and that a dish's
+  first remark is its question. They're compared with the plain narrator's, as are the dishes that
+  `later` and `earlier` pick. Another test reads the replies for any dish, guest or remark that the
+  story hasn't printed.
 - **The plots' scripts.** Both tenses have the same verb, and no pair of wordings changes a name or a
   speech. No script has its own "earlier", "again" or "still", or speaks of a guest who may not have
   been introduced.

@@ -100,6 +100,9 @@ pub data Acquaintance { seat: Seat, name: Text, introduction: Text }
 
 // The guests that the reader has met, in that order. This doesn't count as mentioning them.
 pub fn Company.acquaintances(self) -> List<Acquaintance> {
+  claim every known in result { @is_true_of_guest(known) }
+  claim every seat: Seat { result.any(known => known.seat == seat) == @has_met(seat) }
+
   var met = List<Acquaintance>()
   for mention in @mentions {
     if met.any(known => known.seat == mention.seat) { continue }
@@ -116,5 +119,19 @@ pub fn Company.acquaintances(self) -> List<Acquaintance> {
 
 // Returns none for a guest who hasn't been met, just as for a stranger.
 pub fn Company.recognize(self, name: Str) -> Acquaintance? {
+  claim match result {
+    some(known) => @has_met(known.seat)
+      and @is_true_of_guest(known)
+      and known.name.lower_ascii() == name.lower_ascii()
+    none => every seat: Seat {
+      not (@has_met(seat) and @guests[seat].name.lower_ascii() == name.lower_ascii())
+    }
+  }
+
   @acquaintances().first_where(known => known.name.lower_ascii() == name.lower_ascii())
+}
+
+spec fn Company.is_true_of_guest(self, known: Acquaintance) -> Bool {
+  known.name == @guests[known.seat].name
+    and known.introduction.contains(@guests[known.seat].description)
 }

@@ -13,6 +13,9 @@ import ./session { Session }
 claim never uses script.pieces_of except [narrator.Narrator.wash, narrator.Narrator.epilogue]
 claim never uses guests.Company.mention except [narrator.Narrator.wash, narrator.Narrator.epilogue]
 
+// Only a reply may recall a guest without mentioning them. The narrator claims that it never does.
+claim never uses guests.Company.acquaintances except [session.Session.respond]
+
 type EveningNumber = Int where it >= 0, "can't be negative"
 
 // Relive a dinner party in whatever order you wash the dishes.

@@ -20,6 +20,7 @@ pub type Narrator {
 }
   // No scene is told twice.
   claim every dish in @washed { @washed.count(other => other == dish) == 1 }
+  claim @passages.size == @washed.size
 
 pub fn Narrator.new(take evening: Evening) -> Narrator {
   claim result.washed == [] and identical(result.evening, old evening)
@@ -47,6 +48,10 @@ pub fn Narrator.dirty(self) -> List<Dish> {
 pub fn Narrator.wash(edit self, dish: Dish) -> Passage? {
   claim (result is none) == (old @washed).has(dish)
   claim @washed == if result is none { old @washed } else { old @washed + [dish] }
+  claim match result {
+    some(passage) => @passages == old @passages + [passage]
+    none => identical(self, old self)
+  }
 
   // Telling the story doesn't change what happened.
   claim identical(@evening, old @evening)
@@ -54,6 +59,7 @@ pub fn Narrator.wash(edit self, dish: Dish) -> Passage? {
   // The narrator remembers just who has been mentioned, and so who needs introducing.
   claim remembers_mentions(old @company, @company)
   claim before Company.mention(company, _) { remembers_mentions(old @company, company) }
+  claim Company.acquaintances never called
 
   // The rest is about what the narrator's choices are based on, wherever they're made.
   spec party = old @evening
@@ -153,6 +159,7 @@ spec fn mysteries_solved(scenes: [Scene]) -> Int {
 pub fn Narrator.epilogue(edit self) -> List<Text> {
   claim @washed == old @washed and identical(@evening, old @evening)
   claim before Company.mention(company, _) { remembers_mentions(old @company, company) }
+  claim Company.acquaintances never called
 
   // An afterword tells its plot's secret and speaks of its clues, so it waits for all three.
   claim before write(_, view, text) {

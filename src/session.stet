@@ -40,6 +40,15 @@ const stranger = "You haven't come across anybody of that name."
 pub fn Session.respond(edit self, line: Str) -> List<Text> {
   require not @is_over
 
+  // Asking changes nothing, not even what "any" will pick. Nor does any line that washes nothing.
+  claim if request.interpret returned :rack | :who(_) { identical(self, old self) }
+  claim if @narrator.washed == old @narrator.washed and not @is_over { identical(self, old self) }
+
+  // Every name that the reader doesn't know gets the same reply, whether or not it's a guest's.
+  claim if guests.Company.recognize returned none {
+    result == aside(stranger) and identical(self, old self)
+  }
+
   names = evening.dishes.map(dish => @name(dish))
   match request.interpret(line, names, @narrator.washed) {
     :wash(dish) => @wash(dish)
@@ -77,6 +86,15 @@ fn Session.wash(edit self, dish: Dish) -> List<Text> {
 }
 
 fn Session.follow(edit self, direction: Direction, guest: Acquaintance?) -> List<Text> {
+  // The search is made from where the story stands, and what it finds is washed.
+  claim any follow.next_dish(party, washed, way, seat) returned found {
+    identical(party, old @narrator.evening)
+      and washed == old @narrator.washed
+      and way == direction
+      and seat == guest?.seat
+      and @narrator.washed == if found is some(dish) { washed + [dish] } else { washed }
+  }
+
   sought = guest?.name else "anything"
   dish = follow.next_dish(@narrator.evening, @narrator.washed, direction, guest?.seat)
     else return aside("Nothing in the sink remembers {sought} {direction.name} than that.")
