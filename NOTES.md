@@ -1,7 +1,12 @@
 # Notes
 
 ## Open questions
-None.
+- What should `look at` say of a guest who hasn't been introduced? The ticket has it name everybody in
+  the scene, but rule 3 says that nothing is said of a guest before their introduction, and to
+  introduce them there would change the story, against rule 10. The ticket's cases only look at scenes
+  whose guests have all been met. For now the others are counted and not named, so in a new evening 7,
+  "The ladle remembers two guests you haven't come across, at 11:20." Is that the wording you want, or
+  should rule 3 make an exception for looking?
 
 ## Rules that must always hold
 1. The same things happened at the party, whatever order I wash the dishes in.
@@ -16,6 +21,8 @@ None.
    haven't read, and no reply tells an unmet guest from a stranger.
 8. Asking changes nothing. The story, and what `any` picks, are the same whatever I ask in between.
 9. `later` and `earlier` go the way that they say, and never pass over a dirty dish that fits.
+10. Looking washes nothing. The story, and what `any` picks, are the same whatever I look at.
+11. What looking says of a dish is true of the scene that it tells when I wash it.
 
 ## Other rules that a reader would notice
 - The reader is the host, who cooked and so missed things that the dishes saw.
@@ -38,7 +45,13 @@ None.
 - A dish keeps its number until it's washed, and the numbers say nothing about the timeline.
 - A typed word fits a dish if it's a word of its name, or three or more letters from the start or the
   end of one. So `spoon` fits the soup spoons and the teaspoon.
-- Words that fit several dirty dishes get a question, and wash nothing.
+- Words that fit several dirty dishes get a question, and wash nothing. After `look` or `look at` they
+  get a reply for each, in the order of their numbers.
+- Looking at a dirty dish names the guests you've met, in the order that its scene first names them.
+  Any others come last, as "a guest", "two guests" or "three guests you haven't come across".
+- If only washed dishes fit, looking says that the first of them is in the rack, as washing does.
+- `look at` alone, `look sink` and `look at the sink` show the sink. Anything else after `look` that
+  isn't a dish gets "There's nothing like that in the sink.", even if it's a command.
 - `later` and `earlier` do just what typing the dish's number would. With nothing washed, they take the
   evening's first scene and its last. If no dish fits, they say so and wash nothing.
 - A dish remembers a guest if its scene names them. The narrator's remarks afterward don't count.
