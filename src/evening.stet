@@ -71,6 +71,11 @@ pub fn Evening.is_named_in(self, dish: Dish, seat: Seat) -> Bool {
   })
 }
 
+// The guests that the dish's scene names, in the order that it first does.
+pub fn Evening.cast(self, dish: Dish) -> List<Seat> {
+  script.named_roles(@beat(dish).action).map(role => @sink[dish].theme.seat(role))
+}
+
 // As in "the ladle, the sugar bowl and the cracked glass".
 pub fn Evening.in_words(self, listed: [Dish]) -> Text {
   require not listed.is_empty()

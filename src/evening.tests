@@ -79,3 +79,13 @@ test "a guest sees the dessert arrive before sitting over it" {
 test "a guest lends the bus fare before going home" {
   expect comes_before(87, "mustard pot", "ladle")
 }
+
+test "a scene's cast is the guests that it names, each once" (number: Int) {
+  evening = Evening(number)
+  for dish in dishes {
+    for seat in 0..guest_count {
+      times = evening.cast(dish).count(other => other == seat)
+      expect times == if evening.is_named_in(dish, seat) { 1 } else { 0 }
+    }
+  }
+}

@@ -40,9 +40,16 @@ pub fn pieces_of(script: Script, wording: Wording) -> List<Piece> {
 }
 
 // Whether the script has a blank for this role's name. No pair of wordings differs in that.
-pub fn has_name(script: Script, role: Role) -> Bool {
-  script.contains("<{role.name.upper_ascii()}>")
+pub fn has_name(script: Script, role: Role) -> Bool { script.contains(name_blank(role)) }
+
+// The roles that the script names, in the order that it first does.
+pub fn named_roles(script: Script) -> List<Role> {
+  Role.all.filter(role => has_name(script, role)).sorted_by(role => {
+    script.bytes.find_bytes(name_blank(role)) else panic("the script has this name")
+  })
 }
+
+fn name_blank(role: Role) -> Text { "<{role.name.upper_ascii()}>" }
 
 fn parse(text: Str, wording: Wording) -> List<Piece>? {
   in_tense = try choose(text, '[', ']', wording.steps_back)

@@ -21,3 +21,10 @@ test "text with a mistake in its marks isn't a script" {
   script = each("[took", "took]", "[took]", "(a|b|c)", "<D>", "<A.they>", "<A <B>>")
   expect not is_well_formed(script)
 }
+
+test named_roles {
+  "It rained."                       => []
+  "<B> nudged <A>, and <B> laughed." => [:b, :a]
+  "<C> saw <A> see <B>."             => [:c, :a, :b]
+  "<A.He> waved at <C>."             => [:c]
+}

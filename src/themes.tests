@@ -74,6 +74,19 @@ test "an action first names a guest where an introduction fits" {
   }
 }
 
+test "an action names somebody, and the same guests in the same order in every wording" {
+  for action in all_plots().flat_map(plot => actions(plot)) {
+    for wording in wordings {
+      var named = List<Role>()
+      for piece in pieces_of(action, wording) {
+        if piece is :name(role) { named.push_unique(role) }
+      }
+
+      expect not named.is_empty() and script.named_roles(action) == named
+    }
+  }
+}
+
 test "a remark only speaks of guests from the scenes that must have been told" {
   for plot in all_plots() {
     in_secret = named_in(plot.secret.action)
