@@ -80,7 +80,13 @@ pub fn Evening.cast(self, dish: Dish) -> List<Seat> {
 pub fn Evening.in_words(self, listed: [Dish]) -> Text {
   require not listed.is_empty()
 
-  names = listed.map(dish => "the {@beat(dish).dish}")
+  series(listed.map(dish => "the {@beat(dish).dish}"))
+}
+
+// As in "Felix, Odile and Lorcan".
+pub fn series(names: [Text]) -> Text {
+  require not names.is_empty()
+
   last = names.size - 1
   if last == 0 { names[0] } else { "{names[..last].join(", ")} and {names[last]}" }
 }

@@ -10,6 +10,7 @@ pub type Request =
   | rack
   | who(name: Text?)  // a name may be any words at all
   | look
+  | look_at(List<Dish>)  // dirty dishes, or one that's clean
   | help
   | quit
   | unknown
@@ -20,13 +21,30 @@ const filler: List<Text> = ["wash", "the", "a", "an", "please"]
 pub fn interpret(line: Str, names: [Text], washed: [Dish]) -> Request {
   words = words_of(line).filter(word => not filler.has(word))
   match words.join(" ") {
-    "" | "look" | "sink" => :look
+    "" | "look" | "sink" | "look at" | "look sink" | "look at sink" => :look
     "any" | "anything" => :any
     "help" | "?" => :help
     "quit" | "q" | "exit" | "bed" | "go to bed" => :quit
-    text if text.to_int() is some(number) =>
-      by_number(number).map(dish => Request.wash(dish)) else :unknown
-    else => as_question(words) else by_name(words, names, washed)
+    text if text.starts_with("look at ") => as_look(words[2..], names, washed)
+    text if text.starts_with("look ") => as_look(words[1..], names, washed)
+    else => as_question(words) else as_wash(words, names, washed)
+  }
+}
+
+fn as_wash(words: [Text], names: [Text], washed: [Dish]) -> Request {
+  if words is [word] and word.to_int() is some(number) {
+    return by_number(number).map(dish => Request.wash(dish)) else :unknown
+  }
+
+  by_name(words, names, washed)
+}
+
+// Looking takes the dishes that the same words would wash or ask about.
+fn as_look(words: [Text], names: [Text], washed: [Dish]) -> Request {
+  match as_wash(words, names, washed) {
+    :wash(dish) => :look_at([dish])
+    :which_of(dishes) => :look_at(dishes)
+    else => :unknown
   }
 }
 

@@ -65,6 +65,33 @@ test meaning {
   "rack Gus"                 => :unknown
   "whose"                    => :unknown
   "the?"                     => :unknown
+  "look"                     => :look
+  "Look at"                  => :look
+  "look sink"                => :look
+  "Look at the sink."        => :look
+  "look 1"                   => :look_at([0])
+  "look at 12"               => :look_at([11])
+  "look at 5"                => :look_at([4])
+  "Please look at a PLATE!"  => :look_at([1])
+  "look, saucer"             => :look_at([2, 3])
+  "look at mint saucer"      => :look_at([3])
+  "look cup"                 => :look_at([5])
+  "look egg cup"             => :look_at([4])
+  "look 0"                   => :unknown
+  "look 13"                  => :unknown
+  "look 1 2"                 => :unknown
+  "look at at"               => :unknown
+  "look at at plate"         => :unknown
+  "look plate at"            => :unknown
+  "look at plate?"           => :unknown
+  "look sink plate"          => :unknown
+  "look look"                => :unknown
+  "look any"                 => :unknown
+  "look quit"                => :unknown
+  "look later"               => :unknown
+  "look at rack"             => :unknown
+  "looking plate"            => :unknown
+  "at plate"                 => :unknown
 }
 
 test parse_order {
@@ -106,7 +133,9 @@ test "the start or the end of a word finds every dirty dish that has it, and no 
   order = shuffled(seed)
   dirty = order[stamina..].sorted()
   for line in dirty.flat_map(dish => ends[dish]) {
-    expect dishes_meant(line, names, order[..stamina]) == dirty.filter(dish => ends[dish].has(line))
+    fitting = dirty.filter(dish => ends[dish].has(line))
+    expect dishes_meant(line, names, order[..stamina]) == fitting
+    expect interpret("look at {line}", names, order[..stamina]) == :look_at(fitting)
   }
 }
 

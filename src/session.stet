@@ -5,6 +5,7 @@ import unicode/wrapping
 import ./clock
 import ./evening { Dish, Evening }
 import ./follow { Direction }
+import ./glimpse
 import ./guests { Acquaintance }
 import ./narrator { Narrator, Passage }
 import ./request
@@ -62,6 +63,7 @@ pub fn Session.respond(edit self, line: Str) -> List<Text> {
     :who(none) => @everybody()
     :who(some(name)) => @reminder(@narrator.company.recognize(name) else return aside(stranger))
     :look => @menu()
+    :look_at(dishes) => dishes.flat_map(dish => @look_at(dish))
     :help => aside(instructions)
     :quit => @end()
     :unknown => aside("There's nothing like that in the sink. {instructions}")
@@ -79,10 +81,33 @@ pub fn Session.end(edit self) -> List<Text> {
 }
 
 fn Session.wash(edit self, dish: Dish) -> List<Text> {
-  passage = @narrator.wash(dish)
-    else return aside("The {@name(dish)} is in the rack, and has nothing more to tell.")
+  passage = @narrator.wash(dish) else return @already_washed(dish)
   lines = lines_of(passage)
   lines + if @narrator.dirty().is_empty() { @end() } else { @menu() }
+}
+
+fn Session.already_washed(self, dish: Dish) -> List<Text> {
+  aside("The {@name(dish)} is in the rack, and has nothing more to tell.")
+}
+
+fn Session.look_at(self, dish: Dish) -> List<Text> {
+  if @narrator.washed.has(dish) { return @already_washed(dish) }
+  seen = glimpse.of(@narrator, dish)
+  var people = seen.known.map(guest => guest.name)
+  if seen.unmet > 0 {
+    people.push("{so_many_guests(seen.unmet)} you haven't come across")
+  }
+
+  aside("The {@name(dish)} remembers {evening.series(people)}, at {clock.in_figures(seen.tick)}.")
+}
+
+fn so_many_guests(count: Int) -> Str {
+  match count {
+    1 => "a guest"
+    2 => "two guests"
+    3 => "three guests"
+    else => panic("a scene has at most three roles")
+  }
 }
 
 fn Session.follow(edit self, direction: Direction, guest: Acquaintance?) -> List<Text> {
