@@ -12,14 +12,21 @@ Build it with `stet build`, which writes tmp/main.
 
 Type a dish's number or part of its name, such as `cracked glass`. `any` takes whatever comes to
 hand, `look` shows the sink, and `quit` leaves the rest to soak. For the full effect, wash the same
-evening twice, in different orders. To follow the evening, or to take stock:
+evening twice, in different orders. To look before you wash, follow the evening or take stock:
 
+    look at 3    see who a dirty dish remembers, and when, without washing it
+    look spoon   the same, for each dirty dish that the words fit
     later        wash the dirty dish that happened soonest after the last scene
     earlier      or the one that happened most recently before it
     later Gus    the same, among the scenes that name a guest you've met
     rack         list the washed dishes by time, with the questions that are still open
     who          recall each guest you've met, and the dishes that remember them
     who is Gus   or just one of them
+
+Looking names only the guests that the story has introduced, and counts the rest:
+
+    The sugar bowl remembers Lorcan and two guests you haven't come across,
+    at 10:10.
 
 An evening weaves together four of the twelve plots in src/plots/, with its own guests, menu, weather
 and timing. To write another, see src/plot.stet and src/script.stet. The tests proofread it.

@@ -296,7 +296,8 @@ test "the instructions have the commands, wherever they appear" with scenarios {
       Type a dish's number or part of its name to wash it, "any" to take
       whatever comes to hand, "look" to see the sink, or "quit" to go to bed.
       Type "later" or "earlier" to follow the evening, with a name to follow
-      one guest, and "rack" or "who" to take stock.
+      one guest, and "rack" or "who" to take stock. Type "look at" and a dish
+      to see who it remembers.
       """
     expect_replies("7", [("help", :says(help))])
     words = play("7", "walrus\n").words().list().join(" ")

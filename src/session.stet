@@ -33,7 +33,8 @@ pub fn Session.begin(self) -> List<Text> {
 const instructions = """
   Type a dish's number or part of its name to wash it, "any" to take whatever comes to hand, "look"
   to see the sink, or "quit" to go to bed. Type "later" or "earlier" to follow the evening, with a
-  name to follow one guest, and "rack" or "who" to take stock.
+  name to follow one guest, and "rack" or "who" to take stock. Type "look at" and a dish to see who
+  it remembers.
   """
 
 const stranger = "You haven't come across anybody of that name."
