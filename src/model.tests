@@ -146,6 +146,31 @@ pub fn Model.who(self, name: Text?) -> List<Text> {
   })
 }
 
+// What "look" says of a dish. Guests who haven't been met are counted, after the others.
+pub fn Model.look_at(self, dish: Dish) -> Text {
+  name = @evening.beat(dish).dish
+  if @washed.has(dish) {
+    return "The {name} is in the rack, and has nothing more to tell."
+  }
+
+  scene = @scene_of(dish)
+  named = @people
+    .map(person => person.name)
+    .filter(guest => scene.contains(guest))
+    .sorted_by(guest => scene.cut_text(guest).0.size)
+  var listed = named.filter(guest => @has_come_across(guest))
+  if listed.size < named.size {
+    counts: List<Text> = ["a guest", "two guests", "three guests"]
+    listed.push("{counts[named.size - listed.size - 1]} you haven't come across")
+  }
+
+  list = listed.join(", ")
+  (most, last) = list.cut_last(',')
+  tens = @evening.sink[dish].tick + 3  // of minutes since seven o'clock
+  time = "{7 + tens / 6}:{tens % 6}0"
+  "The {name} remembers {most}{last.map(rest => " and{rest}") else ""}, at {time}."
+}
+
 // The scene as it would be told if this dish were washed first.
 fn Model.scene_of(self, dish: Dish) -> Text {
   var fresh = Model { evening: @evening, people: @people }

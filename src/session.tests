@@ -238,3 +238,59 @@ test "no reply gives away a dish, a guest or a remark that I haven't read" (
     story.add(paragraphs(session.respond("{dish + 1}")).join(" "))
   }
 }
+
+test "looking says what the plain model does" (number: u16, seed: Int, stamina: Stamina) {
+  var session = Session(number), plain = Model(Evening(number))
+  for dish in shuffled(seed)[..stamina] {
+    _ = session.respond("{dish + 1}")
+    _ = plain.wash(dish)
+  }
+
+  if session.is_over { return }
+  for dish in evening.dishes {
+    expect asides(session.respond("look at {dish + 1}")) == [plain.look_at(dish)]
+  }
+}
+
+test "looking changes neither the story nor what 'any' picks" (number: u16) {
+  party = Evening(number)
+  looks = evening.dishes.map(dish => "look at the {party.beat(dish).dish}")
+    + ["look 1", "look spoon", "look at", "look any", "look later", "look quit"]
+  var curious = Session(number), quiet = Session(number)
+  while not quiet.is_over {
+    for look in looks { _ = curious.respond(look) }
+    expect curious.respond("any") == quiet.respond("any")
+  }
+}
+
+// The names that appear in this text, in that order.
+fn names_in(text: Str, names: [Text]) -> List<Text> {
+  names.filter(name => text.contains(name)).sorted_by(name => text.cut_text(name).0.size)
+}
+
+// This goes by what has been printed, and not by the narrator's records or the model's.
+test "looking is true of the scene that's then told, and names nobody ahead of the story" (
+  number: u16,
+  seed: Int,
+) {
+  names = people_at(Evening(number)).map(person => person.name)
+  var session = Session(number), story = ""
+  for dish in shuffled(seed) {
+    [reply] = asides(session.respond("look {dish + 1}")) else panic("a number is one dish")
+    told = paragraphs(session.respond("{dish + 1}"))
+    in_scene = names_in(told[2], names)  // It follows the break and the dish's description.
+    expect names_in(reply, names) == in_scene.filter(name => story.contains(name))
+    unmet = in_scene.count(name => not story.contains(name))
+    for index, words in ["a guest", "two guests", "three guests"] {
+      expect reply.contains(words) == (unmet == index + 1)
+    }
+
+    if not session.is_over {
+      time = reply.cut_last(' ').1?.trim_suffix(".") else panic("it ends with the time")
+      row = "{time.pad_start(5)} {session.name(dish)}"
+      expect rack_lines(session.respond("rack")).any(line => line.starts_with(row))
+    }
+
+    story.add(told.join(" "))
+  }
+}

@@ -35,3 +35,13 @@ grep '^[^ ]' noisy | diff expected -
 grep '^[^ ]' asked | diff expected -
 [ "$(grep -c 'anybody of that name' asked)" = 3 ]
 grep -q '9:00 cracked glass, unexplained' asked
+
+# Looking washes nothing, even with 20 MB of words that all fit.
+{
+  printf 'look at '; yes spoon | head -c 19999998 | tr '\n' ' '; echo
+  printf 'look '; head -c 20000000 /dev/zero | tr '\0' 9; echo
+  echo 'cracked glass'
+} | "$PROGRAM" 7 > looked
+grep '^[^ ]' looked | diff expected -
+[ "$(grep -c 'spoons* remembers three guests' looked)" = 3 ]
+[ "$(grep -c 'nothing like that' looked)" = 1 ]
