@@ -53,8 +53,11 @@ These hold for any evening and any order. They don't rule out a crash.
 - A plot's afterword is only written once all three of its dishes have been washed.
 - `later` and `earlier` wash a dirty dish that lies that way from the scene told last, never pass over
   one that fits, and only wash nothing if none does. Which guests a scene names is only tested.
-- A line that's read as `rack` or `who` changes nothing, not even what `any` will pick. Nor does any
-  other line that washes nothing and doesn't end the story.
+- A line that's read as `rack`, `who`, `look` or `look at` changes nothing, not even what `any` will
+  pick. Nor does any other line that washes nothing and doesn't end the story.
+- Looking at a dish picks out just those of its scene's guests that you've met, each once and by their
+  own name, and counts the rest. Its time is the one that the scene's lead-in goes by. Which guests a
+  scene names, and in what order, is only tested.
 - The rack's entries are just the washed dishes, by time. A dish is explained only by its own secret's
   dish, once that's washed. Until then it has the first remark that was made when it was washed.
 - The guests for `who` are just those you've met, and the dishes for each are washed ones, by time.
@@ -81,9 +84,12 @@ it. The commands' proofs start once a line has been read, and stop at what a rep
   first remark is its question. They're compared with the plain narrator's, as are the dishes that
   `later` and `earlier` pick. Another test reads the replies for any dish, guest or remark that the
   story hasn't printed.
+- **The words of `look at`,** and which dishes it answers for. The words are compared with the plain
+  narrator's. Another test looks at each dish and then washes it, and holds the reply to the names in
+  the printed scene, the names printed before it, and the time in the rack.
 - **The plots' scripts.** Both tenses have the same verb, and no pair of wordings changes a name or a
-  speech. No script has its own "earlier", "again" or "still", or speaks of a guest who may not have
-  been introduced.
+  speech. Every scene names a guest. No script has its own "earlier", "again" or "still", or speaks
+  of a guest who may not have been introduced.
 
 It's also checked as the program runs that nobody is "he" or "she" before being introduced.
 

@@ -18,11 +18,12 @@ pub data Scene { theme: Theme, part: Part, tick: Tick }
 pub type Sink = List<Scene> where it.size == dish_count
 pub data Menu { soup: Text, roast: Text, dessert: Text }
 pub data Strand { plot: Plot, detail: Text }
+type Strands = List<Strand> where it.size == Theme.all.size
 
 pub type Evening {
   pub readonly guests: Guests,
   pub readonly menu: Menu,
-  strands: List<Strand>,             // by theme
+  strands: Strands,                  // by theme
   pub readonly sink: Sink,           // shuffled, so that it says nothing of the timeline
   pub readonly habits: List<Habit>,  // by seat
   pub readonly backdrops: [Backdrop; 2],
@@ -73,6 +74,9 @@ pub fn Evening.is_named_in(self, dish: Dish, seat: Seat) -> Bool {
 
 // The guests that the dish's scene names, in the order that it first does.
 pub fn Evening.cast(self, dish: Dish) -> List<Seat> {
+  claim every seat: Seat { result.has(seat) == @is_named_in(dish, seat) }
+  claim every seat: Seat { result.count(other => other == seat) <= 1 }
+
   script.named_roles(@beat(dish).action).map(role => @sink[dish].theme.seat(role))
 }
 

@@ -131,7 +131,7 @@ pub fn Company.recognize(self, name: Str) -> Acquaintance? {
   @acquaintances().first_where(known => known.name.lower_ascii() == name.lower_ascii())
 }
 
-spec fn Company.is_true_of_guest(self, known: Acquaintance) -> Bool {
+pub spec fn Company.is_true_of_guest(self, known: Acquaintance) -> Bool {
   known.name == @guests[known.seat].name
     and known.introduction.contains(@guests[known.seat].description)
 }

@@ -44,6 +44,10 @@ pub fn has_name(script: Script, role: Role) -> Bool { script.contains(name_blank
 
 // The roles that the script names, in the order that it first does.
 pub fn named_roles(script: Script) -> List<Role> {
+  claim every role: Role {
+    result.count(other => other == role) == if has_name(script, role) { 1 } else { 0 }
+  }
+
   Role.all.filter(role => has_name(script, role)).sorted_by(role => {
     script.bytes.find_bytes(name_blank(role)) else panic("the script has this name")
   })

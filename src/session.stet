@@ -42,8 +42,12 @@ const stranger = "You haven't come across anybody of that name."
 pub fn Session.respond(edit self, line: Str) -> List<Text> {
   require not @is_over
 
-  // Asking changes nothing, not even what "any" will pick. Nor does any line that washes nothing.
-  claim if request.interpret returned :rack | :who(_) { identical(self, old self) }
+  // Asking and looking change nothing, not even what "any" will pick. Nor does any line that washes
+  // nothing.
+  claim if request.interpret returned :rack | :who(_) | :look | :look_at(_) {
+    identical(self, old self)
+  }
+
   claim if @narrator.washed == old @narrator.washed and not @is_over { identical(self, old self) }
 
   // Every name that the reader doesn't know gets the same reply, whether or not it's a guest's.
