@@ -34,52 +34,59 @@ and timing. To write another, see src/plot.stet and src/script.stet. The tests p
 ## What's proved
 These hold for any evening and any order. They don't rule out a crash.
 
-- A dish that's in the sink is never refused, and one that has been washed is never told again.
-- Washing doesn't change the record of what happened at the party. A dish's scene is written from its
-  own script, and each blank for a name, a food or a plot's detail gets the same one in any order.
-- When the narrator asks what to call a guest, it gets their name and description the first time in
-  the story, and the bare name every time after that.
-- A scene's lead-in has "earlier" if it came before the dish that was washed last, and "later" if it
-  came after, and goes by the true number of minutes between them. The narrator asks for a script's
-  "had" wording just when the scene came before that one.
-- For a guest's habit, the weather and the neighbors, the narrator only chooses "again", "still",
-  "already", "not yet", "stopped" or "not for the last time" when that's true of the timeline and of
-  a dish that you've washed.
-- The narrator asks for a script's knowing wording just when you've washed that plot's secret. It
-  chooses to wonder until the secret is told, and never after. The secret answers just the scenes that
-  came ahead of it, and takes back a wrong guess just when both of the plot's other scenes did.
-- The narrator chooses a surprise just when a secret explains a scene that you've read, and goes by
-  the true number of mysteries solved before it.
-- A plot's afterword is only written once all three of its dishes have been washed.
-- `later` and `earlier` wash a dirty dish that lies that way from the scene told last, never pass over
-  one that fits, and only wash nothing if none does. Which guests a scene names is only tested.
-- A line that's read as `rack`, `who`, `look` or `look at` changes nothing, not even what `any` will
-  pick. Nor does any other line that washes nothing and doesn't end the story.
-- Looking at a dish picks out just those of its scene's guests that you've met, each once and by their
-  own name, and counts the rest. Its time is the one that the scene's lead-in goes by. Which guests a
-  scene names, and in what order, is only tested.
-- The rack's entries are just the washed dishes, by time. A dish is explained only by its own secret's
-  dish, once that's washed. Until then it has the first remark that was made when it was washed.
-- The guests for `who` are just those you've met, and the dishes for each are washed ones, by time.
-- A name is recognized just when it's that of a guest you've met. All other names get the same reply,
-  so it can't tell an unmet guest from a stranger.
+**The story.** What's proved is what the narrator chooses to say, given the evening. Making the evening
+and turning those choices into sentences are only tested.
 
-The story's proofs start at `Narrator.wash` and `Narrator.epilogue`, and the compiler checks that
-nothing else fills in a script. They stop at the narrator's choices, and take the evening as they find
-it. The commands' proofs start once a line has been read, and stop at what a reply is to list.
+- The narrator will tell any dish that's still in the sink, and never tells one twice.
+- Washing doesn't change what happened at the party. A dish's scene always comes from the same script,
+  with the same guests, food and details.
+- A guest gets their name and description the first time that the story names them, and just the name
+  after that.
+- A scene opens with "earlier" if it happened before the scene told last, and with "later" if it
+  happened after, going by the true minutes between them. It steps back with "had" just when it's
+  "earlier".
+- Of a guest's habit, the weather or the neighbors, the narrator says "again", "still", "already", "not
+  yet", "stopped" or "not for the last time" only when it's true, measured from a scene you've read.
+- A plot's scenes are vague, and the narrator wonders about them, until you wash the dish with its
+  secret. From then on they're told knowingly, and the wondering stops.
+- A secret explains just those of its plot's scenes that you've already read. The narrator takes back
+  a wrong guess just when you've read both.
+- The narrator is surprised just when a secret explains a scene you've read, and picks the reaction by
+  how many mysteries you've solved before.
+- You never get a plot's closing paragraph unless you've washed all three of its dishes.
+
+**The commands.** What's proved is how each one works out its answer. It's only tested that the line you
+type runs the right command, for the right dish, guest or direction, and prints that answer. Which
+guests a scene names, and in what order, is only tested too.
+
+- `later` and `earlier` wash a dirty dish that lies that way from the scene told last. They never pass
+  over one that fits, and wash nothing only if none does.
+- A line that's taken as `rack`, `who`, `look` or `look at` changes nothing, not even what `any` will
+  pick. Nor does any other line, unless it washes a dish or ends the story.
+- `look at` names just those of a scene's guests that you've met, each once, and counts the rest. It
+  gives the time that the story goes by.
+- `rack` lists just the washed dishes, by time. A dish is explained only by the dish with its plot's
+  secret, once you've washed that. Until then it keeps the narrator's first remark about it.
+- `who` recalls just the guests you've met, and lists each one's dishes by time. That it leaves out the
+  dirty dishes is only tested.
+- A name is recognized just when it belongs to a guest you've met. All other names get the same reply,
+  so you can't tell an unmet guest from a stranger.
+
+In the code, the story's proofs start at `Narrator.wash` and `Narrator.epilogue`, and the compiler
+checks that nothing else fills in a script.
 
 ## What's only tested
 - **Turning the choices into sentences:** reading a script's marks, the words for each choice, the
-  rest of a lead-in ("Half an hour", "with the soup still on the table"), and putting the paragraphs
-  together. So it's tested, and not proved, that the printed words keep a secret. The story is
+  rest of a scene's opening ("Half an hour", "with the soup still on the table"), and assembling the
+  paragraphs. So it's tested, and not proved, that the printed words keep a secret. The story is
   compared word for word with a plain narrator's, in src/model.tests, for generated evenings and
   orders, and for every plot in every order of its own dishes. Other tests read the prose as a reader
   would, and hold its words about time against the timeline.
 - **Making an evening,** including that the sink has each scene once and no two at the same time, and
   that a scene which has to begin or end its course does. So is looking up a dish's script, its cast
   and a guest's pronouns.
-- **Reading a line, the menu, the printing and the ending's summary,** and that a finished plot does
-  get its afterword.
+- **Reading a line and running its command, the menu, the printing and the ending's summary,** and
+  that a finished plot does get its closing paragraph.
 - **The words of `rack` and `who`,** including the times, the order of the guests, and that a dish's
   first remark is its question. They're compared with the plain narrator's, as are the dishes that
   `later` and `earlier` pick. Another test reads the replies for any dish, guest or remark that the
