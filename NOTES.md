@@ -1,12 +1,7 @@
 # Notes
 
 ## Open questions
-- What should `look at` say of a guest who hasn't been introduced? The ticket has it name everybody in
-  the scene, but rule 3 says that nothing is said of a guest before their introduction, and to
-  introduce them there would change the story, against rule 10. The ticket's cases only look at scenes
-  whose guests have all been met. For now the others are counted and not named, so in a new evening 7,
-  "The ladle remembers two guests you haven't come across, at 11:20." Is that the wording you want, or
-  should rule 3 make an exception for looking?
+None.
 
 ## Rules that must always hold
 1. The same things happened at the party, whatever order I wash the dishes in.
