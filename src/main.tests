@@ -501,3 +501,50 @@ test "looking counts the guests who haven't been introduced, and doesn't name th
     ])
   })
 }
+
+test "part of a word gets the dish's number, and is enough for looking" with scenarios {
+  with_tool(() => {
+    expect_replies("7", [
+      ("late", :says("If you mean the untouched plate, type 7.")),
+      ("of", :says("If you mean the pair of soup spoons, type 10.")),
+      (
+        "look late",
+        :says("The untouched plate remembers two guests you haven't come across, at\n8:50."),
+      ),
+      (
+        "look at the ladle",
+        :says("The ladle remembers two guests you haven't come across, at 11:20."),
+      ),
+      (
+        "spoon",
+        :says("""
+          Which one: the serving spoon (2) or the pair of soup spoons (10) or the
+          chewed teaspoon (11)?
+          """),
+      ),
+      ("crack glass", :washes(9)),
+      ("crack", :says("The cracked glass is in the rack, and has nothing more to tell.")),
+      (
+        "look 1",
+        :says("The sugar bowl remembers Odile and two guests you haven't come across,\nat 10:10."),
+      ),
+      ("7", :washes(7)),
+      ("late", :says("The untouched plate is in the rack, and has nothing more to tell.")),
+    ])
+  })
+}
+
+test "a whole word washes its dish, unless the word is 'dish'" with scenarios {
+  with_tool(() => {
+    expect_replies("0", [
+      ("but", :says("If you mean the waxy butter dish, type 3.")),
+      ("wash a dish", :says("If you mean the waxy butter dish, type 3.")),
+      ("olive", :says("If you mean the bowl of olives, type 8.")),
+      ("cup", :says("Which one: the shared teacup (5) or the cold cup of coffee (10)?")),
+      ("cold", :washes(10)),
+      ("cup", :says("If you mean the shared teacup, type 5.")),
+      ("butter dish", :washes(3)),
+      ("dish", :says("The waxy butter dish is in the rack, and has nothing more to tell.")),
+    ])
+  })
+}
