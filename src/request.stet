@@ -19,6 +19,13 @@ const filler: List<Text> = ["wash", "the", "a", "an", "please"]
 
 // `names` has each dish's name, by its place in the sink.
 pub fn interpret(line: Str, names: [Text], washed: [Dish]) -> Request {
+  require names.size == evening.dish_count
+
+  // Washing can't be undone, so it takes a word that leaves no doubt.
+  claim if result is :wash(dish) and not washed.has(dish) {
+    any word in words_of(line) { singles_out(word, dish, words_of(names[dish])) }
+  }
+
   words = words_of(line).filter(word => not filler.has(word))
   match words.join(" ") {
     "" | "look" | "sink" | "look at" | "look sink" | "look at sink" => :look
@@ -29,6 +36,10 @@ pub fn interpret(line: Str, names: [Text], washed: [Dish]) -> Request {
     text if text.starts_with("look ") => as_look(words[1..], names, washed)
     else => as_question(words) else as_wash(words, names, washed)
   }
+}
+
+spec fn singles_out(word: Str, dish: Dish, name: [Text]) -> Bool {
+  word.to_int() == dish + 1 or (word != "of" and word != "dish" and any own in name { own == word })
 }
 
 fn as_wash(words: [Text], names: [Text], washed: [Dish]) -> Request {
