@@ -18,6 +18,7 @@ None.
 9. `later` and `earlier` go the way that they say, and never pass over a dirty dish that fits.
 10. Looking washes nothing. The story, and what `any` picks, are the same whatever I look at.
 11. What looking says of a dish is true of the scene that it tells when I wash it.
+12. Part of a word, `of` or `dish` is never enough to wash a dish.
 
 ## Other rules that a reader would notice
 - The reader is the host, who cooked and so missed things that the dishes saw.
@@ -40,6 +41,9 @@ None.
 - A dish keeps its number until it's washed, and the numbers say nothing about the timeline.
 - A typed word fits a dish if it's a word of its name, or three or more letters from the start or the
   end of one. So `spoon` fits the soup spoons and the teaspoon.
+- Without a number, words that fit one dirty dish wash it only if one of them is a whole word of its
+  name, other than `of` and `dish`. Otherwise they get "If you mean the untouched plate, type 7." Part
+  of a word is enough for looking, and for "is in the rack".
 - Words that fit several dirty dishes get a question, and wash nothing. After `look` or `look at` they
   get a reply for each, in the order of their numbers.
 - Looking at a dirty dish names the guests you've met, in the order that its scene first names them.

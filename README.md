@@ -23,6 +23,10 @@ evening twice, in different orders. To look before you wash, follow the evening 
     who          recall each guest you've met, and the dishes that remember them
     who is Gus   or just one of them
 
+Washing can't be undone, so it takes a number or a whole word of the name, other than `of` and `dish`.
+If you type `late`, you get "If you mean the untouched plate, type 7." But a stray word that is whole,
+such as `cold`, still washes its dish.
+
 Looking names only the guests that the story has introduced, and counts the rest:
 
     The sugar bowl remembers Lorcan and two guests you haven't come across,
@@ -59,6 +63,9 @@ and turning those choices into sentences are only tested.
 type runs the right command, for the right dish, guest or direction, and prints that answer. Which
 guests a scene names, and in what order, is only tested too.
 
+- A line picks a dirty dish by number or name only if it has that dish's number, or a whole word of its
+  name other than `of` and `dish`. Splitting the line into words is only tested, and so is that such a
+  word does wash the dish.
 - `later` and `earlier` wash a dirty dish that lies that way from the scene told last. They never pass
   over one that fits, and wash nothing only if none does.
 - A line that's taken as `rack`, `who`, `look` or `look at` changes nothing, not even what `any` will

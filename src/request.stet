@@ -4,6 +4,7 @@ import ./follow { Direction }
 
 pub type Request =
   | wash(Dish)            // which may be clean already
+  | perhaps(Dish)         // the words fit this dirty dish, but aren't enough to wash it
   | which_of(List<Dish>)  // the words fit several dirty dishes
   | any
   | follow(direction: Direction, name: Text?)
@@ -53,7 +54,7 @@ fn as_wash(words: [Text], names: [Text], washed: [Dish]) -> Request {
 // Looking takes the dishes that the same words would wash or ask about.
 fn as_look(words: [Text], names: [Text], washed: [Dish]) -> Request {
   match as_wash(words, names, washed) {
-    :wash(dish) => :look_at([dish])
+    :wash(dish) | :perhaps(dish) => :look_at([dish])
     :which_of(dishes) => :look_at(dishes)
     else => :unknown
   }
@@ -114,13 +115,18 @@ fn by_name(words: [Text], names: [Text], washed: [Dish]) -> Request {
   dirty = matches.filter(dish => not washed.has(dish))
   match dirty {
     [] => if matches.first() is some(clean) { :wash(clean) } else { :unknown }
-    [dish] => :wash(dish)
+    [dish] => if has_whole_word(words, names[dish]) { :wash(dish) } else { :perhaps(dish) }
     else => :which_of(dirty)
   }
 }
 
-// "Spoon" fits "soup spoons" and "teaspoon". Washing can't be undone, so a letter or two, or the
-// middle of a word, isn't enough: "rack" doesn't fit "cracked glass".
+// A reader may type "of" or "dish" with no dish in mind, so they don't count.
+fn has_whole_word(words: [Text], name: Str) -> Bool {
+  words_of(name).any(word => word is not ("of" | "dish") and words.has(word))
+}
+
+// "Spoon" fits "soup spoons" and "teaspoon". A letter or two, or the middle of a word, isn't
+// enough: "rack" doesn't fit "cracked glass".
 fn fits(typed: Str, name: Str) -> Bool {
   words_of(name).any(word => {
     word == typed or (typed.size >= 3 and (word.starts_with(typed) or word.ends_with(typed)))

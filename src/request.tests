@@ -49,7 +49,14 @@ test meaning {
   "Earlier, GUS?"            => :follow(:earlier, "gus")
   "later is Gus"             => :follow(:later, "is gus")
   "later 3"                  => :follow(:later, "3")
-  "late"                     => :wash(1)
+  "late"                     => :perhaps(1)
+  "crack"                    => :perhaps(0)
+  "crack glass"              => :wash(0)
+  "of"                       => :perhaps(3)
+  "sauce of stalk"           => :perhaps(3)
+  "of mint"                  => :wash(3)
+  "Wash a dish."             => :perhaps(11)
+  "but dish"                 => :perhaps(11)
   "?later"                   => :unknown
   "plate?"                   => :unknown
   "any?"                     => :unknown
@@ -106,7 +113,7 @@ test parse_order {
 // The dishes that a line washes or asks about.
 fn dishes_meant(line: Str, names: [Text], washed: [Dish]) -> List<Dish> {
   match interpret(line, names, washed) {
-    :wash(dish) => [dish]
+    :wash(dish) | :perhaps(dish) => [dish]
     :which_of(dishes) => dishes
     else => []
   }
@@ -136,6 +143,11 @@ test "the start or the end of a word finds every dirty dish that has it, and no 
     fitting = dirty.filter(dish => ends[dish].has(line))
     expect dishes_meant(line, names, order[..stamina]) == fitting
     expect interpret("look at {line}", names, order[..stamina]) == :look_at(fitting)
+    if fitting is [dish] {
+      is_enough = " {names[dish]} ".contains(" {line} ") and line != "dish"
+      expect interpret(line, names, order[..stamina])
+        == if is_enough { :wash(dish) } else { :perhaps(dish) }
+    }
   }
 }
 

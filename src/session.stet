@@ -62,6 +62,7 @@ pub fn Session.respond(edit self, line: Str) -> List<Text> {
     :follow(direction, none) => @follow(direction, none)
     :follow(direction, some(name)) =>
       @follow(direction, @narrator.company.recognize(name) else return aside(stranger))
+    :perhaps(dish) => aside("If you mean the {names[dish]}, type {dish + 1}.")
     :which_of(dishes) =>
       aside("Which one: {dishes.map(dish => "the {names[dish]} ({dish + 1})").join(" or ")}?")
     :rack => @rack()

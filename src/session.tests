@@ -95,8 +95,8 @@ test "'spoon' finds every spoon in the sink" {
   expect session.respond("spoon").join(" ").contains("Which one: the serving spoon (2) or the pair")
   _ = session.respond("2")
   _ = session.respond("soup spoon")
-  _ = session.respond("spoon")
-  expect session.narrator.washed == [1, 9, 10]
+  expect session.respond("spoon") == ["    If you mean the chewed teaspoon, type 11.", ""]
+  expect session.narrator.washed == [1, 9]
 }
 
 test "words that fit several dirty dishes get a question, and wash nothing" {
