@@ -548,3 +548,16 @@ test "a whole word washes its dish, unless the word is 'dish'" with scenarios {
     ])
   })
 }
+
+test "weather that had stopped, or not yet begun, isn't then said to be 'still' going on"
+    with scenarios {
+  with_tool(() => {
+    snowy = story(play("2489 --order 4,3,1,2", "")).join(" ")
+    expect snowy.contains("The snow had stopped.")
+    expect snowy.contains("took it. The snow was falling. Out in the hall")
+
+    rainy = story(play("58 --order 1,2,3", "")).join(" ")
+    expect rainy.contains("The rain had not yet begun.")
+    expect rainy.contains("an odd glitter. The rain was coming down. \"My mother")
+  })
+}
