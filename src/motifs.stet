@@ -1,5 +1,6 @@
 // The things that run through an evening, and so earn an "again" or a "still": each guest's habit,
-// and the weather and the neighbors. `told` is always the ticks of the scenes that have been told.
+// and the weather and the neighbors. `told` is always the ticks of the scenes that have been told,
+// in the order of telling.
 import random
 import ./clock { Tick, tick_count }
 
@@ -89,6 +90,9 @@ pub fn Backdrop.continuity(self, told: [Tick], now: Tick) -> Continuity? {
     }
   }
 
+  // "Still" never seems to contradict what the reader heard last.
+  claim if result == :still { not @was_last_heard_off(told, now) }
+
   // "Again" needs a lull since a scene that was told, and "not for the last time" one to come.
   claim if result == :again {
     any then in told {
@@ -103,11 +107,8 @@ pub fn Backdrop.continuity(self, told: [Tick], now: Tick) -> Continuity? {
   }
 
   // When it's off, that's remarked on just if the reader has seen it on.
-  claim (result == :over)
-    == (not @is_on[now] and any then in told { then < now and @is_seen_on(then) })
-  claim (result == :not_yet)
-    == ((every t in 0..=now { not @is_on[t] })
-      and any then in told { then > now and @is_seen_on(then) })
+  claim (result == :over) == @is_said_over(told, now)
+  claim (result == :not_yet) == @is_said_not_yet(told, now)
 
   // It's only news once.
   claim if result == :first {
@@ -132,6 +133,30 @@ pub fn Backdrop.continuity(self, told: [Tick], now: Tick) -> Continuity? {
 // The claims don't use `shows_on`, so that a slip there can't change them too.
 spec fn Backdrop.is_seen_on(self, tick: Tick) -> Bool {
   @is_on[tick] and any noticed in @noticed { noticed == tick }
+}
+
+spec fn Backdrop.is_said_over(self, told: [Tick], now: Tick) -> Bool {
+  not @is_on[now] and any then in told { then < now and @is_seen_on(then) }
+}
+
+spec fn Backdrop.is_said_not_yet(self, told: [Tick], now: Tick) -> Bool {
+  (every t in 0..=now { not @is_on[t] }) and any then in told { then > now and @is_seen_on(then) }
+}
+
+// Whether the scene that was told at this turn said that it had ended or not yet begun.
+spec fn Backdrop.was_said_off(self, told: [Tick], turn: Int) -> Bool {
+  0 <= turn < told.size
+    and @noticed.has(told[turn])
+    and (@is_said_over(told[..turn], told[turn]) or @is_said_not_yet(told[..turn], told[turn]))
+}
+
+// Whether a scene that happened before `now` said that, and nothing has been said of it since.
+spec fn Backdrop.was_last_heard_off(self, told: [Tick], now: Tick) -> Bool {
+  any turn, then in told {
+    then < now and @was_said_off(told, turn) and every since in turn + 1..told.size {
+      not @is_seen_on(told[since]) and not @was_said_off(told, since)
+    }
+  }
 }
 
 fn Backdrop.shows_on(self, tick: Tick) -> Bool { @noticed.has(tick) and @is_on[tick] }

@@ -167,6 +167,28 @@ test "every 'again' and 'still' in the prose is true of the timeline" (number: I
   }
 }
 
+test "'still' is left out just when the last that I heard was of an earlier lull" (
+  number: Int,
+  seed: Int,
+) {
+  evening = Evening(number)
+  order = shuffled(seed)
+  story = passages(evening, order)
+  for kind in evening.backdrops.map(backdrop => backdrop.kind) {
+    var lull: Tick? = none
+    for index, passage in story {
+      now = evening.sink[order[index]].tick
+      prose = passage.scene
+      follows_lull = lull is some(then) and then < now
+      if prose.contains("{kind.subject} was still ") { expect not follows_lull }
+      if prose.contains("{kind.subject} was {kind.doing}.") { expect follows_lull }
+
+      if prose.contains("{kind.subject} was ") { lull = none }
+      if prose.contains("{kind.subject} had ") { lull = now }
+    }
+  }
+}
+
 // The times of the scenes in which the reader has seen one of these phrases.
 fn times_seen(seen: [(Tick, Text)], phrases: [Text]) -> List<Tick> {
   seen.filter(((_, prose)) => phrases.any(phrase => prose.contains(phrase))).map(scene => scene.0)
