@@ -19,6 +19,7 @@ None.
 10. Looking washes nothing. The story, and what `any` picks, are the same whatever I look at.
 11. What looking says of a dish is true of the scene that it tells when I wash it.
 12. Part of a word, `of` or `dish` is never enough to wash a dish.
+13. "Still" is always true of the evening, and never seems to contradict what I last heard.
 
 ## Other rules that a reader would notice
 - The reader is the host, who cooked and so missed things that the dishes saw.
@@ -31,6 +32,9 @@ None.
 - "Again", "still", "already", "not yet" and "not for the last time" refer only to scenes that have
   been read. A habit that was first shown in an unread scene gets no "again", and a lull in weather
   that the reader hasn't heard of isn't mentioned.
+- "Still" is left out, as in "The snow was falling.", just when the last thing that the story said of
+  that weather or noise was that it had ended or not yet begun, in a scene that happened before this
+  one. Scenes told since that say nothing of it make no difference.
 - Once a plot's secret is known, its other scenes name what they'd have been vague about, such as
   "the ring" for "something small". What people do and say stays the same.
 - The narrator is surprised only by a secret that explains a scene you've read, and each surprise in

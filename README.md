@@ -51,6 +51,8 @@ and turning those choices into sentences are only tested.
   "earlier".
 - Of a guest's habit, the weather or the neighbors, the narrator says "again", "still", "already", "not
   yet", "stopped" or "not for the last time" only when it's true, measured from a scene you've read.
+- Of the weather or the neighbors, a true "still" is left out just when the last that you heard was
+  that it had stopped or not yet begun, in a scene that happened before this one.
 - A plot's scenes are vague, and the narrator wonders about them, until you wash the dish with its
   secret. From then on they're told knowingly, and the wondering stops.
 - A secret explains just those of its plot's scenes that you've already read. The narrator takes back

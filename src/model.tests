@@ -48,6 +48,7 @@ pub type Model {
   washed: List<Dish> = [],
   met: List<Seat> = [],
   story: Text = "",
+  backdrops_said: List<(Tick, Text)> = [],
   surprises_left: List<Text> = surprises,
 }
 
@@ -60,15 +61,17 @@ pub fn Model.wash(edit self, dish: Dish) -> List<Text> {
   last = @washed.last().map(other => @evening.sink[other].tick)
   in_tense = keep_one(beat.action, '[', ']', second: last is some(then) and then > scene.tick)
   action = keep_one(in_tense, '(', ')', second: @has_read(scene.theme, :secret))
+  backdrop = @backdrop(scene.tick)
   scripts: List<Text> = [
     Text(beat.at_sink),
     "{clock.lead_in(last, scene.tick)} {action}"
       .replace("<habit>", @habit(scene.theme.a, scene.tick))
-      .replace("<backdrop>", @backdrop(scene.tick)),
+      .replace("<backdrop>", backdrop),
   ]
 
   remarks = if scene.part == :secret { @explain(scene.theme) } else { @react(scene) }
   paragraphs = (scripts + remarks).map(script => @fill_in(scene.theme, script))
+  @backdrops_said.push((scene.tick, backdrop))
   @washed.push(dish)
   @story.add(paragraphs.join(" "))
   paragraphs
@@ -245,9 +248,12 @@ fn Model.backdrop(self, now: Tick) -> Text {
   kind = backdrop.kind
   latest_before = seen.filter(then => then < now).max()
   soonest_after = seen.filter(then => then > now).min()
+  last_word =
+    @backdrops_said.last_where(((then, said)) => backdrop.noticed.has(then) and said != "")
+  would_jar = last_word is some((then, said)) and then < now and said.contains(" had ")
   match (backdrop.is_on[now], latest_before, soonest_after) {
     (true, some(then), _) if is_one_spell(backdrop, then, now) =>
-      "{kind.subject} was still {kind.doing}."
+      "{kind.subject} was {if would_jar { "" } else { "still " }}{kind.doing}."
     (true, some(_), _) => "{kind.subject} was {kind.doing} again."
     (true, none, some(then)) if is_one_spell(backdrop, now, then) =>
       "{kind.subject} was already {kind.doing}."

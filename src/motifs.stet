@@ -68,20 +68,26 @@ pub fn spells(edit rng: random.Rng) -> [Bool; tick_count] {
   is_on
 }
 
-pub type Continuity = first | still | again | already | not_for_the_last_time | over | not_yet
+pub type Continuity =
+  | first
+  | still
+  | plain  // "still" would be true, but would seem to contradict what the reader heard last
+  | again
+  | already
+  | not_for_the_last_time
+  | over
+  | not_yet
 
 // Returns how to put the backdrop's state at `now`, or none if it's off and the reader has no
 // reason to wonder about it.
 pub fn Backdrop.continuity(self, told: [Tick], now: Tick) -> Continuity? {
   // It's said to be going on exactly when it is.
   claim @is_on[now]
-    == (result is some(:first | :still | :again | :already | :not_for_the_last_time))
+    == (result is some(:first | :still | :plain | :again | :already | :not_for_the_last_time))
 
   // "Still" and "already" join this scene to one that was told, with no lull in between.
-  claim if result == :still {
-    any then in told {
-      then < now and @noticed.has(then) and every t in then..=now { @is_on[t] }
-    }
+  claim (result is some(:still | :plain)) == any then in told {
+    then < now and @noticed.has(then) and every t in then..=now { @is_on[t] }
   }
 
   claim if result == :already {
@@ -90,8 +96,9 @@ pub fn Backdrop.continuity(self, told: [Tick], now: Tick) -> Continuity? {
     }
   }
 
-  // "Still" never seems to contradict what the reader heard last.
+  // "Still" never seems to contradict what the reader heard last, and is left out only if it would.
   claim if result == :still { not @was_last_heard_off(told, now) }
+  claim if result == :plain { @was_last_heard_off(told, now) }
 
   // "Again" needs a lull since a scene that was told, and "not for the last time" one to come.
   claim if result == :again {
@@ -115,19 +122,37 @@ pub fn Backdrop.continuity(self, told: [Tick], now: Tick) -> Continuity? {
     every then in told { then == now or not @is_seen_on(then) }
   }
 
+  if not @is_on[now] { return @lull(told, now) }
   before = told.filter(then => then < now and @shows_on(then))
   after = told.filter(then => then > now and @shows_on(then))
-  if not @is_on[now] {
-    if not before.is_empty() { return :over }
-    if not after.is_empty() and not @is_on[..now].has(true) { return :not_yet }
-    return none
+  if before.any(then => not @is_on[then..now].has(false)) {
+    follows_lull = @last_mention(told) is some(then) and then < now and not @is_on[then]
+    return if follows_lull { :plain } else { :still }
   }
 
-  if before.any(then => not @is_on[then..now].has(false)) { return :still }
   if not before.is_empty() { return :again }
   if after.any(then => not @is_on[now..then].has(false)) { return :already }
   if not after.is_empty() { return :not_for_the_last_time }
   :first
+}
+
+// How to put it that the backdrop is off at `now`, if the reader has reason to wonder.
+fn Backdrop.lull(self, told: [Tick], now: Tick) -> Continuity? {
+  if told.any(then => then < now and @shows_on(then)) { return :over }
+  has_begun = @is_on[..now].has(true)
+  if not has_begun and told.any(then => then > now and @shows_on(then)) { return :not_yet }
+  none
+}
+
+// The time of the last scene to say anything of the backdrop. A lull may have gone unmentioned.
+fn Backdrop.last_mention(self, told: [Tick]) -> Tick? {
+  for turn, then in reverse told {
+    if @noticed.has(then) and (@is_on[then] or @lull(told[..turn], then) is not none) {
+      return then
+    }
+  }
+
+  none
 }
 
 // The claims don't use `shows_on`, so that a slip there can't change them too.
@@ -165,6 +190,7 @@ pub fn Kind.sentence(self, continuity: Continuity) -> Text {
   match continuity {
     :first => @first
     :still => "{@subject} was still {@doing}."
+    :plain => "{@subject} was {@doing}."
     :again => "{@subject} was {@doing} again."
     :already => "{@subject} was already {@doing}."
     :not_for_the_last_time => "{@subject} was {@doing}, not for the last time."

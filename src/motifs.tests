@@ -11,18 +11,32 @@ fn rain_at(now: Tick, told: List<Tick>) -> Text? {
 }
 
 test rain_at {
-  4, []      => "Outside, it was raining."
-  4, [3]     => "Outside, it was raining."
-  4, [0, 7]  => "Outside, it was raining."
-  5, [2]     => "The rain was still coming down."
-  9, [5]     => "The rain was coming down again."
-  23, [4, 9] => "The rain was still coming down."
-  2, [5]     => "The rain was already coming down."
-  2, [12]    => "The rain was coming down, not for the last time."
-  7, [4]     => "The rain had stopped."
-  1, [12]    => "The rain had not yet begun."
-  7, [12]    => none
-  1, []      => none
+  4, []            => "Outside, it was raining."
+  4, [3]           => "Outside, it was raining."
+  4, [0, 7]        => "Outside, it was raining."
+  5, [2]           => "The rain was still coming down."
+  9, [5]           => "The rain was coming down again."
+  23, [4, 9]       => "The rain was still coming down."
+  2, [5]           => "The rain was already coming down."
+  2, [12]          => "The rain was coming down, not for the last time."
+  7, [4]           => "The rain had stopped."
+  1, [12]          => "The rain had not yet begun."
+  7, [12]          => none
+  1, []            => none
+
+  // "Still" goes if the last word on the rain was of an earlier lull, whatever was told since.
+  12, [4, 9, 7]    => "The rain was coming down."
+  5, [2, 1]        => "The rain was coming down."
+  12, [4, 9, 7, 3] => "The rain was coming down."
+  12, [9, 1, 7]    => "The rain was coming down."
+
+  // It stays if that lull came later, went unmentioned or wasn't the last word.
+  5, [2, 7]        => "The rain was still coming down."
+  5, [2, 1, 7]     => "The rain was still coming down."
+  12, [9, 7]       => "The rain was still coming down."
+  12, [4, 7, 9]    => "The rain was still coming down."
+  12, [9, 1, 20]   => "The rain was still coming down."
+  12, [4, 7]       => "The rain was coming down again."
 }
 
 fn habit_at(now: Tick, told: List<Tick>) -> Text {

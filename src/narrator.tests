@@ -154,6 +154,7 @@ test "every 'again' and 'still' in the prose is true of the timeline" (number: I
         stills += 1
       }
 
+      if prose.contains("{kind.subject} was {kind.doing}.") { expect is_unbroken }
       if prose.contains("{kind.subject} was {kind.doing} again") {
         expect latest is not none and backdrop.is_on[now] and not is_unbroken
         agains += 1
