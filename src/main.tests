@@ -561,3 +561,30 @@ test "weather that had stopped, or not yet begun, isn't then said to be 'still' 
     expect rainy.contains("an odd glitter. The rain was coming down. \"My mother")
   })
 }
+
+const nothing_like_that = Reply.says("""
+  There's nothing like that in the sink. Type a dish's number or part of
+  its name to wash it, "any" to take whatever comes to hand, "look" to see
+  the sink, or "quit" to go to bed. Type "later" or "earlier" to follow
+  the evening, with a name to follow one guest, and "rack" or "who" to
+  take stock. Type "look at" and a dish to see who it remembers.
+  """)
+
+test "a dish's number can come with words that fit it" with scenarios {
+  with_tool(() => {
+    expect_replies("7", [
+      (
+        "look at dish 3",
+        :says("The ladle remembers two guests you haven't come across, at 11:20."),
+      ),
+      ("3 gravy boat", nothing_like_that),
+      ("3 4", nothing_like_that),
+      ("3 ladle", :washes(3)),
+      ("ladle (3)", :says("The ladle is in the rack, and has nothing more to tell.")),
+      ("the chewed teaspoon (11)", :washes(11)),
+      ("look (2)", :says("The serving spoon remembers Odile, Gus and Lorcan, at 9:50.")),
+      ("2 spoon", :washes(2)),
+      ("dish 1", :washes(1)),
+    ])
+  })
+}
