@@ -116,6 +116,46 @@ fn asides(reply: [Text]) -> List<Text> {
   paragraphs(reply.map(row => Text(row.trim_prefix("    "))))
 }
 
+// The dishes that the sink or "Which one" shows in this reply, each just as it's written there.
+fn dishes_shown(reply: [Text]) -> List<Text> {
+  text = reply.join(" ").words().list().join(" ")
+  if text.strip_prefix("Which one: ") is some(choices) {
+    return choices.trim_suffix("?").split_text(" or ").map(choice => Text(choice))
+  }
+
+  var entries = List<Text>()
+  for word in (text.strip_prefix("In the sink: ") else return []).words() {
+    if word[0].is_digit() { entries.push(word) } else { entries[entries.size - 1].add(" {word}") }
+  }
+
+  entries
+}
+
+test "a dish typed as the screen shows it is just like its number" (
+  number: u16,
+  seed: Int,
+  stamina: Stamina,
+) {
+  var session = Session(number)
+  var shown = dishes_shown(session.respond("look"))
+  expect shown.size == evening.dish_count
+  for word in shown.join(" ").words() {
+    var asking = copy session
+    reply = asking.respond(word)
+    if asking.narrator.washed.is_empty() { shown += dishes_shown(reply) }
+  }
+
+  for dish in shuffled(seed)[..stamina] { _ = session.respond("{dish + 1}") }
+  if session.is_over { return }
+  for entry in shown {
+    digits = entry.trim_chars(ascii_set_where(c => not c.is_digit()))
+    for command in ["", "look at "] {
+      var copying = copy session, typing = copy session
+      expect copying.respond(command + entry) == typing.respond(command + digits)
+    }
+  }
+}
+
 test "'who' says what the plain model does" (number: u16, seed: Int, stamina: Stamina) {
   var session = Session(number), plain = Model(Evening(number))
   for dish in shuffled(seed)[..stamina] {
