@@ -20,6 +20,7 @@ None.
 11. What looking says of a dish is true of the scene that it tells when I wash it.
 12. Part of a word, `of` or `dish` is never enough to wash a dish.
 13. "Still" is always true of the evening, and never seems to contradict what I last heard.
+14. A dish typed as the sink or "Which one" shows it, with its number, always means that dish.
 
 ## Other rules that a reader would notice
 - The reader is the host, who cooked and so missed things that the dishes saw.
@@ -45,6 +46,9 @@ None.
 - A dish keeps its number until it's washed, and the numbers say nothing about the timeline.
 - A typed word fits a dish if it's a word of its name, or three or more letters from the start or the
   end of one. So `spoon` fits the soup spoons and the teaspoon.
+- One dish's number, bare or in parentheses, means that dish if every other word fits it or is `dish`,
+  in any order, for washing and looking alike. Two numbers, even the same one twice, or a number with a
+  word that doesn't fit get "There's nothing like that in the sink."
 - Without a number, words that fit one dirty dish wash it only if one of them is a whole word of its
   name, other than `of` and `dish`. Otherwise they get "If you mean the untouched plate, type 7." Part
   of a word is enough for looking, and for "is in the rack".

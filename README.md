@@ -10,9 +10,10 @@ Build it with `stet build`, which writes tmp/main.
     tmp/main 7                 # evening 7, which is always the same party
     tmp/main 7 --order 5,10,1  # just the story that washing those dishes tells
 
-Type a dish's number or part of its name, such as `cracked glass`. `any` takes whatever comes to
-hand, `look` shows the sink, and `quit` leaves the rest to soak. For the full effect, wash the same
-evening twice, in different orders. To look before you wash, follow the evening or take stock:
+Type a dish's number, part of its name or both, such as `cracked glass`, `3 ladle` or `ladle (3)`.
+`any` takes whatever comes to hand, `look` shows the sink, and `quit` leaves the rest to soak. For the
+full effect, wash the same evening twice, in different orders. To look before you wash, follow the
+evening or take stock:
 
     look at 3    see who a dirty dish remembers, and when, without washing it
     look spoon   the same, for each dirty dish that the words fit
@@ -66,8 +67,8 @@ type runs the right command, for the right dish, guest or direction, and prints 
 guests a scene names, and in what order, is only tested too.
 
 - A line picks a dirty dish by number or name only if it has that dish's number, or a whole word of its
-  name other than `of` and `dish`. Splitting the line into words is only tested, and so is that such a
-  word does wash the dish.
+  name other than `of` and `dish`. Splitting the line into words and reading a number are only tested,
+  and so is that such a line does wash the dish.
 - `later` and `earlier` wash a dirty dish that lies that way from the scene told last. They never pass
   over one that fits, and wash nothing only if none does.
 - A line that's taken as `rack`, `who`, `look` or `look at` changes nothing, not even what `any` will
@@ -95,7 +96,8 @@ checks that nothing else fills in a script.
   that a scene which has to begin or end its course does. So is looking up a dish's script, its cast
   and a guest's pronouns.
 - **Reading a line and running its command, the menu, the printing and the ending's summary,** and
-  that a finished plot does get its closing paragraph.
+  that a finished plot does get its closing paragraph. One test types back each dish as the sink and
+  "Which one" show it.
 - **The words of `rack` and `who`,** including the times, the order of the guests, and that a dish's
   first remark is its question. They're compared with the plain narrator's, as are the dishes that
   `later` and `earlier` pick. Another test reads the replies for any dish, guest or remark that the

@@ -40,15 +40,22 @@ pub fn interpret(line: Str, names: [Text], washed: [Dish]) -> Request {
 }
 
 spec fn singles_out(word: Str, dish: Dish, name: [Text]) -> Bool {
-  word.to_int() == dish + 1 or (word != "of" and word != "dish" and any own in name { own == word })
+  number_in(word) == dish + 1
+    or (word != "of" and word != "dish" and any own in name { own == word })
 }
 
 fn as_wash(words: [Text], names: [Text], washed: [Dish]) -> Request {
-  if words is [word] and word.to_int() is some(number) {
-    return by_number(number).map(dish => Request.wash(dish)) else :unknown
+  require names.size == evening.dish_count
+  claim if result is :wash(dish) and not washed.has(dish) {
+    any word in words { singles_out(word, dish, words_of(names[dish])) }
   }
 
-  by_name(words, names, washed)
+  numbers = words.filter_map(word => number_in(word))
+  if numbers.is_empty() { return by_name(words, names, washed) }
+  [number] = numbers else return :unknown
+  dish = by_number(number) else return :unknown
+  agrees = words.all(word => number_in(word) == number or word == "dish" or fits(word, names[dish]))
+  if agrees { :wash(dish) } else { :unknown }
 }
 
 // Looking takes the dishes that the same words would wash or ask about.
@@ -102,6 +109,11 @@ fn words_of(text: Str) -> List<Text> {
     .split_in(ascii_set(" \t\r.,!\""))
     .filter(word => not word.is_empty())
     .map(word => Text(word))
+}
+
+// The sink shows a number bare, and "Which one" shows it in parentheses.
+fn number_in(word: Str) -> Int? {
+  (word.strip_prefix("(")?.strip_suffix(")") else word).to_int()
 }
 
 // The reader counts from 1.

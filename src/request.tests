@@ -28,6 +28,24 @@ test meaning {
   "13"                       => :unknown
   "-9223372036854775808"     => :unknown
   "99999999999999999999999"  => :unknown
+  "(3)"                      => :wash(2)
+  "3 saucer"                 => :wash(2)
+  "stalk (4), of mint"       => :wash(3)
+  "late 2"                   => :wash(1)
+  "Wash the dish 1, please"  => :wash(0)
+  "5 cup"                    => :wash(4)
+  "1 plate"                  => :unknown
+  "1 cracked plate"          => :unknown
+  "1 of"                     => :unknown
+  "1 1"                      => :unknown
+  "1 glass (1)"              => :unknown
+  "dish 13"                  => :unknown
+  "13 plate 2"               => :unknown
+  "(3"                       => :unknown
+  "3)"                       => :unknown
+  "((3))"                    => :unknown
+  "()"                       => :unknown
+  "(plate)"                  => :unknown
   "Wash the CRACKED glass!"  => :wash(0)
   "plate"                    => :wash(1)
   "saucer"                   => :which_of([2, 3])
@@ -84,6 +102,9 @@ test meaning {
   "look at mint saucer"      => :look_at([3])
   "look cup"                 => :look_at([5])
   "look egg cup"             => :look_at([4])
+  "look at dish 3"           => :look_at([2])
+  "look saucer (4)"          => :look_at([3])
+  "look 1 plate"             => :unknown
   "look 0"                   => :unknown
   "look 13"                  => :unknown
   "look 1 2"                 => :unknown

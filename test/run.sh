@@ -45,3 +45,10 @@ grep -q '9:00 cracked glass, unexplained' asked
 grep '^[^ ]' looked | diff expected -
 [ "$(grep -c 'spoons* remembers three guests' looked)" = 3 ]
 [ "$(grep -c 'nothing like that' looked)" = 1 ]
+
+# A number means its dish at the end of 20 MB of words that fit, and 20 MB of numbers mean nothing.
+{
+  yes '(3)' | head -c 20000000 | tr '\n' ' '; echo
+  yes crack | head -c 19999998 | tr '\n' ' '; echo '(9)'
+} | "$PROGRAM" 7 > numbered
+grep '^[^ ]' numbered | diff expected -
