@@ -122,6 +122,35 @@ test meaning {
   "at plate"                 => :unknown
 }
 
+table Mark        | text: Str {
+  question        | "?"
+  space           | " "
+  tab             | "\t"
+  carriage_return | "\r"
+  period          | "."
+  comma           | ","
+  exclamation     | "!"
+  quote           | "\""
+}
+
+test "a command that can be a question means the same with any marks at its end" (
+  marks: List<Mark>,
+) {
+  ending = marks.map(mark => mark.text).join("")
+  for command in ["who", "who is", "rack", "later", "earlier", "look", "look at"] {
+    for rest in ["", " Gus", ", please", " the sink", " 3", " saucer", " the egg cup (5)"] {
+      expect meaning("{command}{rest}{ending}") == meaning("{command}{rest}")
+    }
+  }
+}
+
+test "any other words mean nothing with a question mark after them" (marks: List<Mark>) {
+  ending = marks.map(mark => mark.text).join("")
+  for line in ["plate", "late", "saucer", "3", "plate (2)", "any", "quit", "help", "sink", "?"] {
+    expect meaning("{line}{ending}?") == :unknown
+  }
+}
+
 test parse_order {
   "3,1, 12" => [2, 0, 11]
   "3,3"     => none
