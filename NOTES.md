@@ -69,7 +69,9 @@ None.
 - After `who`, `who is`, `later` or `earlier`, a name is the whole name of a guest who has been met, in
   any case. Any other words there get "You haven't come across anybody of that name." `rack` followed
   by other words isn't a command.
-- Those four commands ignore question marks at the end, and no other line does.
+- Those four commands, and any line that begins with `look`, ignore all question marks at the end,
+  whatever spaces, ignored punctuation or small words come between them. No other line does, so `?`
+  gives the instructions, and `ladle?`, `3?`, `ladle (3)?` and `sink?` get "nothing like that".
 - `any` follows from the evening's number, so the same lines always give the same story.
 - The end of the input is the same as `quit`. Stopping early gives an ending that names the unsolved
   dishes, and tells no secrets. It says that you have no questions only if no plot is half told.

@@ -29,13 +29,11 @@ pub fn interpret(line: Str, names: [Text], washed: [Dish]) -> Request {
 
   words = words_of(line).filter(word => not filler.has(word))
   match words.join(" ") {
-    "" | "look" | "sink" | "look at" | "look sink" | "look at sink" => :look
+    "" | "sink" => :look
     "any" | "anything" => :any
     "help" | "?" => :help
     "quit" | "q" | "exit" | "bed" | "go to bed" => :quit
-    text if text.starts_with("look at ") => as_look(words[2..], names, washed)
-    text if text.starts_with("look ") => as_look(words[1..], names, washed)
-    else => as_question(words) else as_wash(words, names, washed)
+    else => as_question(words, names, washed) else as_wash(words, names, washed)
   }
 }
 
@@ -68,11 +66,14 @@ fn as_look(words: [Text], names: [Text], washed: [Dish]) -> Request {
 }
 
 // Reads the commands that may end with a question mark.
-fn as_question(words: [Text]) -> Request? {
-  bare = without_question_mark(words)
+fn as_question(words: [Text], names: [Text], washed: [Dish]) -> Request? {
+  bare = without_question_marks(words)
   match bare {
     ["earlier", ..] => :follow(:earlier, as_name(bare[1..]))
     ["later", ..] => :follow(:later, as_name(bare[1..]))
+    ["look"] | ["look", "at"] | ["look", "sink"] | ["look", "at", "sink"] => :look
+    ["look", "at", ..] => as_look(bare[2..], names, washed)
+    ["look", ..] => as_look(bare[1..], names, washed)
     ["rack"] => :rack
     ["who", "is", _, ..] => :who(as_name(bare[2..]))
     ["who", ..] => :who(as_name(bare[1..]))
@@ -80,16 +81,18 @@ fn as_question(words: [Text]) -> Request? {
   }
 }
 
-fn as_name(words: [Str]) -> Text? {
+fn as_name(words: [Text]) -> Text? {
   if words.is_empty() { none } else { words.join(" ") }
 }
 
-// The mark may stand alone, or have hidden a small word, as in "later, please?".
-fn without_question_mark(words: [Text]) -> List<Str> {
-  var bare = words.map(word => word[..])
-  last = (bare.pop() else return []).trim_end_chars("?")
-  if not last.is_empty() and not filler.has(last) { bare.push(last) }
-  bare
+// A mark may stand alone, or have hidden a small word, as in "later, please?".
+fn without_question_marks(words: [Text]) -> List<Text> {
+  for index, word in reverse words {
+    last = word.trim_end_chars("?")
+    if not last.is_empty() and not filler.has(last) { return words[..index] + [Text(last)] }
+  }
+
+  []
 }
 
 // Reads a list such as "3,1,12", or returns none unless each item is a different dish.

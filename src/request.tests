@@ -111,7 +111,9 @@ test meaning {
   "look at at"               => :unknown
   "look at at plate"         => :unknown
   "look plate at"            => :unknown
-  "look at plate?"           => :unknown
+  "look at plate?"           => :look_at([1])
+  "look at plate? Please?"   => :look_at([1])
+  "look? plate"              => :unknown
   "look sink plate"          => :unknown
   "look look"                => :unknown
   "look any"                 => :unknown

@@ -36,6 +36,10 @@ grep '^[^ ]' asked | diff expected -
 [ "$(grep -c 'anybody of that name' asked)" = 3 ]
 grep -q '9:00 cracked glass, unexplained' asked
 
+# Ten million question marks, each on its own, don't hide a dish.
+{ printf 'look at the ladle'; yes '?' | head -c 20000000 | tr '\n' '!'; echo; } | "$PROGRAM" 7 > marked
+grep -q 'The ladle remembers' marked
+
 # Looking washes nothing, even with 20 MB of words that all fit.
 {
   printf 'look at '; yes spoon | head -c 19999998 | tr '\n' ' '; echo
