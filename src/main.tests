@@ -629,3 +629,15 @@ test "question marks at the end hide neither a guest nor a dish from a command" 
     ])
   })
 }
+
+test "the cat on the chair isn't taken for granted" with scenarios {
+  with_tool(() => {
+    for order in ["4,6,5", "4,5,6", "5,4,6", "5,6,4", "6,4,5", "6,5,4"] {
+      text = story(play("2001 --order {order}", "")).join(" ")
+      expect text.ends_with("It finds a gray cat on its chair. The cat on the chair looks at you.")
+    }
+
+    text = story(play("2001 --order 4,5,6", "")).join(" ")
+    expect text.contains("You look at the cat, asleep on the chair. It seems larger")
+  })
+}
