@@ -1,6 +1,6 @@
 // These tests proofread every plot, for what the narrator takes for granted about a script.
 import ./motifs
-import ./plot { Part }
+import ./plot { Beat, Part }
 import ./script { Piece, Script, Wording, pieces_of, wordings }
 
 fn all_plots() -> List<Plot> { Theme.all.flat_map(theme => copy theme.plots()) }
@@ -99,6 +99,53 @@ test "a remark only speaks of guests from the scenes that must have been told" {
       in_clue = named_in(clue.beat.action)
       expect named_in(clue.question).all(role => in_clue.has(role))
       expect named_in(clue.recognition + clue.answer).all(role => (in_clue + in_secret).has(role))
+    }
+  }
+}
+
+// The places by which the text picks a thing out, as in "the brown envelope in the bread", though
+// neither what has been read nor the text itself has mentioned them. A comma or an "is", as in
+// "the carton is behind the bread box", tells the reader where the thing is, and so doesn't count.
+fn places_taken_for_granted(text: Str, read_already: Str) -> List<Text> {
+  var spaced = text.lower_ascii()
+  for mark in [",", ".", "?", "!", ":"] { spaced = spaced.replace(mark, " {mark}") }
+  words = spaced.words().map(word => Text(word))
+  var places = List<Text>()
+  for index, place in words {
+    [.., thing, "in" | "on" | "under" | "by" | "beside" | "behind", "the"] =
+      words[..index] else continue
+    is_familiar =
+      thing is not ("," | "." | "is") and words[..index - 2] is ([.., "the", _] | [.., "the", _, _])
+    is_known = words[..index].has(place) or spaced_words(read_already).contains(" {place}")
+    if is_familiar and not is_known { places.push(place) }
+  }
+
+  places
+}
+
+// What every reader of this dish gets. One who doesn't know the secret gets the least.
+fn sure_to_be_read(beat: Beat) -> Text {
+  pieces = pieces_of(beat.action, Wording {})
+  words = pieces.map(piece => if piece is :words(text) { text } else { "" })
+  "{beat.at_sink} {words.join(" ")}"
+}
+
+// Which remarks are made depends on the order, so one can't rely on what another has shown.
+test "a remark only knows a thing by its place if the reader must have heard of that place" {
+  for plot in all_plots() {
+    secret = sure_to_be_read(plot.secret)
+    clues = plot.clues.map(clue => sure_to_be_read(clue.beat))
+    expect places_taken_for_granted(plot.omen, secret) == []
+    expect places_taken_for_granted(plot.theory, clues.join(" ")) == []
+    for remark in [plot.retraction, plot.afterword] {
+      expect places_taken_for_granted(remark, "{secret} {clues.join(" ")}") == []
+    }
+
+    for index, clue in plot.clues {
+      expect places_taken_for_granted(clue.question, clues[index]) == []
+      for remark in [clue.recognition, clue.answer] {
+        expect places_taken_for_granted(remark, "{secret} {clues[index]}") == []
+      }
     }
   }
 }
