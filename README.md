@@ -107,7 +107,8 @@ checks that nothing else fills in a script.
   the printed scene, the names printed before it, and the time in the rack.
 - **The plots' scripts.** Both tenses have the same verb, and no pair of wordings changes a name or a
   speech. Every scene names a guest. No script has its own "earlier", "again" or "still", or speaks
-  of a guest who may not have been introduced.
+  of a guest who may not have been introduced. No remark or closing paragraph has a phrase like "the cat
+  on the chair" unless the reader must have heard of the chair.
 
 It's also checked as the program runs that nobody is "he" or "she" before being introduced.
 
@@ -116,5 +117,5 @@ It's also checked as the program runs that nobody is "he" or "she" before being 
   event. A test fails if a pair isn't on the list in src/themes.tests of those that have been read, but
   it can't tell whether the list is right.
 - That a plot's wording doesn't hint too broadly at its secret, and that its scenes and remarks agree
-  with each other.
+  with each other, and take nothing else for granted that the reader may not have seen.
 - That every scene which has to begin or end its course is marked that way.

@@ -1,5 +1,6 @@
 // A plot is one strand of an evening: a secret, and two scenes that are puzzling without it. The
-// reader may come to the three in any order, so each has to stand alone.
+// reader may come to the three in any order, so each has to stand alone. Which remarks are made
+// depends on that order too, so only the retraction can rely on another one, which is the theory.
 //
 // A script never says when it happened, or that something happened again. The narrator adds those
 // words, from the timeline. The opening sentences of an action have both tenses, and the rest are

@@ -51,8 +51,8 @@ const cat = Plot {
       },
       question: "You said that you would have to think about it. What was under the coat?",
       recognition: """
-        A type rather than an individual. You look at the cat on the chair. It seems larger than it
-        did this morning.
+        A type rather than an individual. You look at the cat, asleep on the chair. It seems larger
+        than it did this morning.
         """,
       answer: "The lump under the coat was a cat. A <detail> one, certainly.",
     },
@@ -68,7 +68,7 @@ const cat = Plot {
   retraction: "There is no fox.",
   afterword: """
     Something scratches at the window. You open it, and your cat steps in over the clean plates,
-    smelling of hedges. It looks at the <detail> cat on the chair. The cat on the chair looks at you.
+    smelling of hedges. It finds a <detail> cat on its chair. The cat on the chair looks at you.
     """,
 }
 
