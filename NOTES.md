@@ -1,7 +1,10 @@
 # Notes
 
 ## Open questions
-None.
+- Is `sink` one of the forms of `look` that should ignore question marks? It shows the sink too, but for
+  now only a line that begins with `look` counts, so `sink?` gets "nothing like that".
+- "Which one" ends with a question mark, as in "or the chewed teaspoon (11)?". For now that isn't part
+  of the dish in rule 14, so if it's copied too, the line washes nothing, like `3?`. Should it wash?
 
 ## Rules that must always hold
 1. The same things happened at the party, whatever order I wash the dishes in.

@@ -97,7 +97,7 @@ checks that nothing else fills in a script.
   and a guest's pronouns.
 - **Reading a line and running its command, the menu, the printing and the ending's summary,** and
   that a finished plot does get its closing paragraph. One test types back each dish as the sink and
-  "Which one" show it.
+  "Which one" show it, and another ends the commands with runs of question marks and punctuation.
 - **The words of `rack` and `who`,** including the times, the order of the guests, and that a dish's
   first remark is its question. They're compared with the plain narrator's, as are the dishes that
   `later` and `earlier` pick. Another test reads the replies for any dish, guest or remark that the

@@ -44,6 +44,8 @@ spec fn singles_out(word: Str, dish: Dish, name: [Text]) -> Bool {
 
 fn as_wash(words: [Text], names: [Text], washed: [Dish]) -> Request {
   require names.size == evening.dish_count
+
+  // Saying this here too keeps the proof of `interpret` quick.
   claim if result is :wash(dish) and not washed.has(dish) {
     any word in words { singles_out(word, dish, words_of(names[dish])) }
   }
