@@ -72,13 +72,19 @@ test "a reader who stops while wondering isn't told that they have no questions"
 test "a bad order is refused before anything is told" with scenarios {
   with_tool(() => {
     result = run_command("7 --order 1,2,1")
-    expect result.exit_code == 2 and result.stdout == "" and result.stderr.contains("1 to 12")
+    expect result.exit_code == 2 and result.stdout == ""
+    expect result.stderr.contains("different numbers from 1 to 12")
   })
 }
 
 test "an evening has to be a whole number that isn't negative" with scenarios {
   with_tool(() => {
-    for arguments in ["-1", "tuesday", "1 2"] { expect run_command(arguments).exit_code == 2 }
+    for arguments in ["-1", "tuesday", "1 2"] {
+      result = run_command(arguments)
+      expect result.exit_code == 2 and result.stdout == ""
+    }
+
+    expect run_command("tuesday").stderr.contains("integer")
   })
 }
 
@@ -639,5 +645,78 @@ test "the cat on the chair isn't taken for granted" with scenarios {
 
     text = story(play("2001 --order 4,5,6", "")).join(" ")
     expect text.contains("You look at the cat, asleep on the chair. It seems larger")
+  })
+}
+
+test "an empty line and 'sink' show the sink, but 'sink?' doesn't" with scenarios {
+  with_tool(() => {
+    sink = Reply.says("""
+      In the sink:
+       1 sugar bowl             2 serving spoon          3 ladle
+       4 gravy boat             5 dented roasting pan    6 twisted ice tray
+       7 untouched plate        8 stranded soup bowl     9 cracked glass
+      10 pair of soup spoons   11 chewed teaspoon       12 brandy tumbler
+      """)
+    expect_replies("7", [
+      ("", sink),
+      ("sink", sink),
+      ("sink?", nothing_like_that),
+      ("the chewed teaspoon (11)?", nothing_like_that),
+      ("3 3", nothing_like_that),
+      ("rack Gus", nothing_like_that),
+      ("anything", :washes(9)),
+    ])
+  })
+}
+
+test "there are several ways to say 'quit'" with scenarios {
+  with_tool(() => {
+    for line in ["q", "exit", "bed", "Go to bed."] {
+      expect play("7", "anything\n{line}\n3\n") == play("7", "9\n")
+    }
+  })
+}
+
+test "the largest number is an evening too" with scenarios {
+  with_tool(() => {
+    output = play("9223372036854775807", "1\nexit\n2\n")
+    expect output.lines()[1] == "Evening 9223372036854775807"
+    expect story(output).last()
+      == "You leave the rest to soak. You will lie awake over the breadboard."
+    expect output.ends_with("    9223372036854775807 --order 1\n\n")
+  })
+}
+
+// The first paragraph of the ending, unwrapped.
+fn summary_in(output: Str) -> Text {
+  ending = output.split_text("~\n\n").last() else panic("a story has an ending")
+  ending.cut_text("\n\n").0.replace("\n", " ")
+}
+
+test "the ending says whether the clues or the secrets came first" with scenarios {
+  with_tool(() => {
+    expect summary_in(play("31 --order 2,4,5,6,7,9,11,12,1,3,8,10", ""))
+      == "The sink is empty. You have been the last to know nearly everything, in your own home. "
+        + "It has made for a much better party than the one you went to."
+    expect summary_in(play("31 --order 1,3,8,10,2,4,5,6,7,9,11,12", ""))
+      == "The sink is empty. You knew the reason for everything before you saw it. "
+        + "It has been like watching people you love cross an icy street."
+  })
+}
+
+test "the ending notices an evening that was washed backward" with scenarios {
+  with_tool(() => {
+    output = play("7", "earlier\n".repeat(12) + "rack\n")
+    expect summary_in(output).contains("exactly backward, and your guests are just arriving.")
+    expect output.ends_with("    7 --order 3,12,11,1,2,4,9,7,5,10,8,6\n\n")
+  })
+}
+
+test "a reader who leaves one dish gets the afterword of a finished plot" with scenarios {
+  with_tool(() => {
+    output = play("0", "1\n2\n3\n4\n5\n6\n7\n8\n9\n10\n11\nGo to bed.\n12\n")
+    expect summary_in(output)
+      == "You leave the last dish to soak. There is more to what you have found out, but it will keep."
+    expect story(output).join(" ").ends_with("you can almost remember the green door.")
   })
 }
