@@ -14,6 +14,11 @@ pub type Dish = Int where 0 <= it < dish_count
 
 pub const dishes: List<Dish> = List.filled_by(dish_count, dish => dish)
 
+// The reader counts from 1.
+pub fn dish_numbered(number: Int) -> Dish? {
+  if 1 <= number <= dish_count { number - 1 } else { none }
+}
+
 pub data Scene { theme: Theme, part: Part, tick: Tick }
 pub type Sink = List<Scene> where it.size == dish_count
 pub data Menu { soup: Text, roast: Text, dessert: Text }

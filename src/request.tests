@@ -208,7 +208,7 @@ test "a stray word washes nothing" (number: Int) {
   party = Evening(number)
   names = evening.dishes.map(dish => party.beat(dish).dish)
   for line in ["y", "n", "no", "ok", "hi", "go", "up", "and", "read", "rack", "undo", "stop"] {
-    expect by_name([line], names, []) == :unknown
+    expect naming.find([line], names, []) == :nothing
     expect interpret(line, names, []) == if line == "rack" { :rack } else { :unknown }
   }
 }
