@@ -1,5 +1,6 @@
 // Sums up the washing. `told` is always the dishes that were washed, in order.
 import ./evening { Dish, Evening, dish_count }
+import ./phrases
 import ./plot { Part }
 import ./themes { Theme }
 
@@ -49,7 +50,7 @@ fn left_to_soak(evening: Evening, told: [Dish]) -> Text {
     [] if told.all(dish => is_plot_finished(evening, told, dish)) =>
       "You have no questions, and would like to keep it that way."
     [] => "There is more to what you have found out, but it will keep."
-    else => "You will lie awake over {evening.in_words(unsolved)}."
+    else => "You will lie awake over {phrases.dish_series(evening, unsolved)}."
   }
 }
 

@@ -15,6 +15,8 @@ pub type Dish = Int where 0 <= it < dish_count
 pub const dishes: List<Dish> = List.filled_by(dish_count, dish => dish)
 
 // The reader counts from 1.
+pub fn number_of(dish: Dish) -> Int { dish + 1 }
+
 pub fn dish_numbered(number: Int) -> Dish? {
   if 1 <= number <= dish_count { number - 1 } else { none }
 }
@@ -70,6 +72,8 @@ pub fn Evening.beat(self, dish: Dish) -> read Beat {
   @strand(@sink[dish].theme).plot.beat(@sink[dish].part)
 }
 
+pub fn Evening.name_of(self, dish: Dish) -> Str { @beat(dish).dish }
+
 // Whether the dish's scene names this guest. A plot's guests needn't be in all of its scenes.
 pub fn Evening.is_named_in(self, dish: Dish, seat: Seat) -> Bool {
   Role.all.any(role => {
@@ -83,21 +87,6 @@ pub fn Evening.cast(self, dish: Dish) -> List<Seat> {
   claim every seat: Seat { result.count(other => other == seat) <= 1 }
 
   script.named_roles(@beat(dish).action).map(role => @sink[dish].theme.seat(role))
-}
-
-// As in "the ladle, the sugar bowl and the cracked glass".
-pub fn Evening.in_words(self, listed: [Dish]) -> Text {
-  require not listed.is_empty()
-
-  series(listed.map(dish => "the {@beat(dish).dish}"))
-}
-
-// As in "Felix, Odile and Lorcan".
-pub fn series(names: [Text]) -> Text {
-  require not names.is_empty()
-
-  last = names.size - 1
-  if last == 0 { names[0] } else { "{names[..last].join(", ")} and {names[last]}" }
 }
 
 fn pick<T: Copy>(edit rng: random.Rng, choices: [T]) -> T { choices[rng.below(choices.size)] }

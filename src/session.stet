@@ -8,6 +8,7 @@ import ./follow { Direction }
 import ./glimpse
 import ./guests { Acquaintance }
 import ./narrator { Narrator, Passage }
+import ./phrases
 import ./request
 import ./stock { Entry }
 
@@ -55,16 +56,20 @@ pub fn Session.respond(edit self, line: Str) -> List<Text> {
     result == aside(stranger) and identical(self, old self)
   }
 
-  names = evening.dishes.map(dish => @name(dish))
+  party = @narrator.evening
+  names = evening.dishes.map(dish => Text(party.name_of(dish)))
   match request.interpret(line, names, @narrator.washed) {
     :wash(dish) => @wash(dish)
     :any => @wash(@rng.choice(@narrator.dirty()) else panic("the last dish ends the session"))
     :follow(direction, none) => @follow(direction, none)
     :follow(direction, some(name)) =>
       @follow(direction, @narrator.company.recognize(name) else return aside(stranger))
-    :perhaps(dish) => aside("If you mean the {names[dish]}, type {dish + 1}.")
-    :which_of(dishes) =>
-      aside("Which one: {dishes.map(dish => "the {names[dish]} ({dish + 1})").join(" or ")}?")
+    :perhaps(dish) =>
+      aside("If you mean the {party.name_of(dish)}, type {evening.number_of(dish)}.")
+    :which_of(dishes) => {
+      choices = dishes.map(dish => "the {party.name_of(dish)} ({evening.number_of(dish)})")
+      aside("Which one: {choices.join(" or ")}?")
+    }
     :rack => @rack()
     :who(none) => @everybody()
     :who(some(name)) => @reminder(@narrator.company.recognize(name) else return aside(stranger))
@@ -80,7 +85,7 @@ pub fn Session.end(edit self) -> List<Text> {
   @is_over = true
   lines = closing(edit @narrator)
   if @narrator.washed.is_empty() { return lines }
-  order = @narrator.washed.map(dish => "{dish + 1}").join(",")
+  order = @narrator.washed.map(dish => "{evening.number_of(dish)}").join(",")
   lines
     + aside("To read this story straight through, run the program with:")
     + aside("{@number} --order {order}")
@@ -93,7 +98,7 @@ fn Session.wash(edit self, dish: Dish) -> List<Text> {
 }
 
 fn Session.already_washed(self, dish: Dish) -> List<Text> {
-  aside("The {@name(dish)} is in the rack, and has nothing more to tell.")
+  aside("The {@narrator.evening.name_of(dish)} is in the rack, and has nothing more to tell.")
 }
 
 fn Session.look_at(self, dish: Dish) -> List<Text> {
@@ -104,7 +109,9 @@ fn Session.look_at(self, dish: Dish) -> List<Text> {
     people.push("{so_many_guests(seen.unmet)} you haven't come across")
   }
 
-  aside("The {@name(dish)} remembers {evening.series(people)}, at {clock.in_figures(seen.tick)}.")
+  aside(
+    "The {@narrator.evening.name_of(dish)} remembers {phrases.series(people)}, at {clock.in_figures(seen.tick)}."
+  )
 }
 
 fn so_many_guests(count: Int) -> Str {
@@ -142,10 +149,10 @@ fn Session.rack(self) -> List<Text> {
 fn Session.rows_of(self, entry: Entry) -> List<Text> {
   time = clock.in_figures(@narrator.evening.sink[entry.dish].tick)
   lead = "{indent}{time.pad_start(5)} "
-  name = @name(entry.dish)
+  name = @narrator.evening.name_of(entry.dish)
   match entry.standing {
     :secret => ["{lead}{name}"]
-    :explained(by) => ["{lead}{name}, explained by the {@name(by)}"]
+    :explained(by) => ["{lead}{name}, explained by the {@narrator.evening.name_of(by)}"]
     :unexplained(question) =>
       ["{lead}{name}, unexplained"] + indented(question, " ".repeat(lead.size))
   }
@@ -160,14 +167,16 @@ fn Session.everybody(self) -> List<Text> {
 // A guest is only ever introduced in a scene, so some washed dish remembers them.
 fn Session.reminder(self, guest: Acquaintance) -> List<Text> {
   dishes = stock.remembering(@narrator.evening, @narrator.washed, guest.seat)
-  aside("{guest.introduction} is remembered by {@narrator.evening.in_words(dishes)}.")
+  aside("{guest.introduction} is remembered by {phrases.dish_series(@narrator.evening, dishes)}.")
 }
-
-fn Session.name(self, dish: Dish) -> Text { @narrator.evening.beat(dish).dish }
 
 // A dish keeps its number until it's washed.
 fn Session.menu(self) -> List<Text> {
-  entries = @narrator.dirty().map(dish => "{"{dish + 1}".pad_start(2)} {@name(dish)}".pad_end(25))
+  entries = @narrator.dirty().map(dish => {
+    number = "{evening.number_of(dish)}".pad_start(2)
+    "{number} {@narrator.evening.name_of(dish)}".pad_end(25)
+  })
+
   rows = entries.chunks(3).map(row => indent + row.join("").trim_end())
   ["{indent}In the sink:"] + rows + [""]
 }

@@ -313,7 +313,8 @@ test "looking is true of the scene that's then told, and names nobody ahead of t
   number: u16,
   seed: Int,
 ) {
-  names = people_at(Evening(number)).map(person => person.name)
+  party = Evening(number)
+  names = people_at(party).map(person => person.name)
   var session = Session(number), story = ""
   for dish in shuffled(seed) {
     [reply] = asides(session.respond("look {dish + 1}")) else panic("a number is one dish")
@@ -327,7 +328,7 @@ test "looking is true of the scene that's then told, and names nobody ahead of t
 
     if not session.is_over {
       time = reply.cut_last(' ').1?.trim_suffix(".") else panic("it ends with the time")
-      row = "{time.pad_start(5)} {session.name(dish)}"
+      row = "{time.pad_start(5)} {party.beat(dish).dish}"
       expect rack_lines(session.respond("rack")).any(line => line.starts_with(row))
     }
 
