@@ -8,6 +8,7 @@ import ./narrator
 import ./request
 import ./script
 import ./session { Session }
+import ./story
 
 // Scenes and names only get into the story through these, so their claims cover all of it.
 claim never uses script.pieces_of except [narrator.Narrator.wash, narrator.Narrator.epilogue]
@@ -56,7 +57,7 @@ fn main() -> u8 {
       return cli.report(cli.invalid("washing-up", problem))
     }
 
-    print(session.whole_story(number, order))
+    print(story.whole(number, order))
   } else {
     converse(number) catch e { return io.report(2, "washing-up: {e}") }
   }

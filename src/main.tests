@@ -10,7 +10,7 @@ fn play(arguments: Str, input: Str) -> Text {
 }
 
 // The lines that are story, and not a menu or a hint.
-fn story(output: Str) -> List<Text> {
+fn story_in(output: Str) -> List<Text> {
   output.lines()
     .filter(line => not line.is_empty() and not line.starts_with(" "))
     .map(line => Text(line))
@@ -29,7 +29,7 @@ test "a dish can be picked by name, and then leaves the sink" with scenarios {
 test "lines that wash nothing leave the story as it was" with scenarios {
   with_tool(() => {
     fumbled = play("7", "3\n3\nwalrus\n\nhelp\n99\n5\n")
-    expect story(fumbled) == story(play("7", "3\n5\n"))
+    expect story_in(fumbled) == story_in(play("7", "3\n5\n"))
     expect fumbled.contains("is in the rack") and fumbled.contains("nothing like that")
   })
 }
@@ -55,7 +55,7 @@ test "the closing line's arguments print the same story, with no menus" with sce
       output = play("7", input)
       [.., arguments] = output.trim().lines() else panic("there's output")
       straight_through = play(arguments.trim(), "")
-      expect story(straight_through) == story(output)
+      expect story_in(straight_through) == story_in(output)
       expect not straight_through.contains("\n ")
     }
   })
@@ -63,7 +63,7 @@ test "the closing line's arguments print the same story, with no menus" with sce
 
 test "a reader who stops while wondering isn't told that they have no questions" with scenarios {
   with_tool(() => {
-    text = story(play("2 --order 6", "")).join(" ")
+    text = story_in(play("2 --order 6", "")).join(" ")
     expect text.contains("You wonder what on earth they did.")
     expect not text.contains("You have no questions")
   })
@@ -559,11 +559,11 @@ test "a whole word washes its dish, unless the word is 'dish'" with scenarios {
 test "weather that had stopped, or not yet begun, isn't then said to be 'still' going on"
     with scenarios {
   with_tool(() => {
-    snowy = story(play("2489 --order 4,3,1,2", "")).join(" ")
+    snowy = story_in(play("2489 --order 4,3,1,2", "")).join(" ")
     expect snowy.contains("The snow had stopped.")
     expect snowy.contains("took it. The snow was falling. Out in the hall")
 
-    rainy = story(play("58 --order 1,2,3", "")).join(" ")
+    rainy = story_in(play("58 --order 1,2,3", "")).join(" ")
     expect rainy.contains("The rain had not yet begun.")
     expect rainy.contains("an odd glitter. The rain was coming down. \"My mother")
   })
@@ -639,11 +639,11 @@ test "question marks at the end hide neither a guest nor a dish from a command" 
 test "the cat on the chair isn't taken for granted" with scenarios {
   with_tool(() => {
     for order in ["4,6,5", "4,5,6", "5,4,6", "5,6,4", "6,4,5", "6,5,4"] {
-      text = story(play("2001 --order {order}", "")).join(" ")
+      text = story_in(play("2001 --order {order}", "")).join(" ")
       expect text.ends_with("It finds a gray cat on its chair. The cat on the chair looks at you.")
     }
 
-    text = story(play("2001 --order 4,5,6", "")).join(" ")
+    text = story_in(play("2001 --order 4,5,6", "")).join(" ")
     expect text.contains("You look at the cat, asleep on the chair. It seems larger")
   })
 }
@@ -681,7 +681,7 @@ test "the largest number is an evening too" with scenarios {
   with_tool(() => {
     output = play("9223372036854775807", "1\nexit\n2\n")
     expect output.lines()[1] == "Evening 9223372036854775807"
-    expect story(output).last()
+    expect story_in(output).last()
       == "You leave the rest to soak. You will lie awake over the breadboard."
     expect output.ends_with("    9223372036854775807 --order 1\n\n")
   })
@@ -717,6 +717,6 @@ test "a reader who leaves one dish gets the afterword of a finished plot" with s
     output = play("0", "1\n2\n3\n4\n5\n6\n7\n8\n9\n10\n11\nGo to bed.\n12\n")
     expect summary_in(output)
       == "You leave the last dish to soak. There is more to what you have found out, but it will keep."
-    expect story(output).join(" ").ends_with("you can almost remember the green door.")
+    expect story_in(output).join(" ").ends_with("you can almost remember the green door.")
   })
 }

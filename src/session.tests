@@ -84,10 +84,10 @@ test "a whole story has the menu, each dish's paragraphs and the ending" (
   for dish in order[..stamina] { expected += ["~"] + plain.wash(dish) }
   expected += ["~", ending.summary(party, order[..stamina])] + plain.afterword()
 
-  story = paragraphs(whole_story(number, order[..stamina]))
+  printed = paragraphs(story.whole(number, order[..stamina]))
   menu = party.menu
-  expect story[1].contains("you gave them {menu.soup}, {menu.roast} and {menu.dessert},")
-  expect story[2..] == expected.map(paragraph => paragraph.replace("\n", " "))
+  expect printed[1].contains("you gave them {menu.soup}, {menu.roast} and {menu.dessert},")
+  expect printed[2..] == expected.map(paragraph => paragraph.replace("\n", " "))
 }
 
 test "'spoon' finds every spoon in the sink" {
@@ -259,23 +259,23 @@ test "no reply gives away a dish, a guest or a remark that I haven't read" (
   party = Evening(number)
   names = people_at(party).map(person => person.name)
   order = shuffled(seed)
-  var session = Session(number), story = ""
+  var session = Session(number), printed = ""
   for turn, dish in order {
     rack = rack_lines(session.respond("rack"))
     replies = (rack + asides(session.respond("who"))).join(" ")
     for dirty in order[turn..] { expect not replies.contains(party.beat(dirty).dish) }
     for question in rack.filter(line => line.starts_with("  ")) {
-      expect story.contains(question.trim())
+      expect printed.contains(question.trim())
     }
 
-    for unmet in names.filter(name => not story.contains(name)) {
+    for unmet in names.filter(name => not printed.contains(name)) {
       expect not replies.contains(unmet)
       for command in ["who", "who is", "later", "earlier"] {
         expect session.respond("{command} {unmet}") == session.respond("{command} Bob")
       }
     }
 
-    story.add(paragraphs(session.respond("{dish + 1}")).join(" "))
+    printed.add(paragraphs(session.respond("{dish + 1}")).join(" "))
   }
 }
 
@@ -315,13 +315,13 @@ test "looking is true of the scene that's then told, and names nobody ahead of t
 ) {
   party = Evening(number)
   names = people_at(party).map(person => person.name)
-  var session = Session(number), story = ""
+  var session = Session(number), printed = ""
   for dish in shuffled(seed) {
     [reply] = asides(session.respond("look {dish + 1}")) else panic("a number is one dish")
     told = paragraphs(session.respond("{dish + 1}"))
     in_scene = names_in(told[2], names)  // It follows the break and the dish's description.
-    expect names_in(reply, names) == in_scene.filter(name => story.contains(name))
-    unmet = in_scene.count(name => not story.contains(name))
+    expect names_in(reply, names) == in_scene.filter(name => printed.contains(name))
+    unmet = in_scene.count(name => not printed.contains(name))
     for index, words in ["a guest", "two guests", "three guests"] {
       expect reply.contains(words) == (unmet == index + 1)
     }
@@ -332,6 +332,6 @@ test "looking is true of the scene that's then told, and names nobody ahead of t
       expect rack_lines(session.respond("rack")).any(line => line.starts_with(row))
     }
 
-    story.add(told.join(" "))
+    printed.add(told.join(" "))
   }
 }
