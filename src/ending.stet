@@ -1,17 +1,16 @@
-// Sums up the washing. `told` is always the dishes that were washed, in order.
+// Sums up the washing, at the end of the story.
 import ./evening { Dish, Evening, dish_count }
 import ./phrases
-import ./plot { Part }
-import ./themes { Theme }
+import ./told
 
-pub fn summary(evening: Evening, told: [Dish]) -> Text {
-  if told.is_empty() {
+pub fn summary(evening: Evening, washed: [Dish]) -> Text {
+  if washed.is_empty() {
     return "You look at the sink. Whatever happened tonight, it can soak."
   }
 
-  if told.size < dish_count { return left_to_soak(evening, told) }
+  if washed.size < dish_count { return left_to_soak(evening, washed) }
 
-  ticks = told.map(dish => evening.sink[dish].tick)
+  ticks = told.ticks(evening, washed)
   direction = if ticks.is_sorted() {
     " You have washed the evening in exactly the order that it happened, like a policeman."
   } else if ticks.reversed().is_sorted() {
@@ -20,7 +19,7 @@ pub fn summary(evening: Evening, told: [Dish]) -> Text {
     ""
   }
 
-  "The sink is empty.{direction} {verdict(mysteries(evening, told).size)}"
+  "The sink is empty.{direction} {verdict(mysteries(evening, washed).size)}"
 }
 
 // There are eight clues, and this many of them were washed ahead of their secrets.
@@ -43,11 +42,11 @@ table verdict(mysteries: Int) -> Str {
     """
 }
 
-fn left_to_soak(evening: Evening, told: [Dish]) -> Text {
-  left = if told.size == dish_count - 1 { "the last dish" } else { "the rest" }
-  unsolved = mysteries(evening, told).filter(dish => not has_secret(evening, told, dish))
+fn left_to_soak(evening: Evening, washed: [Dish]) -> Text {
+  left = if washed.size == dish_count - 1 { "the last dish" } else { "the rest" }
+  unsolved = washed.filter(dish => is_unsolved(evening, washed, dish))
   "You leave {left} to soak. " + match unsolved {
-    [] if told.all(dish => is_plot_finished(evening, told, dish)) =>
+    [] if washed.all(dish => told.has_whole_plot(evening, washed, evening.sink[dish].theme)) =>
       "You have no questions, and would like to keep it that way."
     [] => "There is more to what you have found out, but it will keep."
     else => "You will lie awake over {phrases.dish_series(evening, unsolved)}."
@@ -55,28 +54,20 @@ fn left_to_soak(evening: Evening, told: [Dish]) -> Text {
 }
 
 // The dishes that were washed while their secrets were unknown.
-fn mysteries(evening: Evening, told: [Dish]) -> List<Dish> {
+fn mysteries(evening: Evening, washed: [Dish]) -> List<Dish> {
   var found = List<Dish>()
-  for index, dish in told {
-    if not has_secret(evening, told[..index + 1], dish) { found.push(dish) }
+  for index, dish in washed {
+    if is_unsolved(evening, washed[..index + 1], dish) { found.push(dish) }
   }
 
   found
 }
 
-fn has_secret(evening: Evening, told: [Dish], dish: Dish) -> Bool {
-  has_part(evening, told, evening.sink[dish].theme, :secret)
-}
-
-fn has_part(evening: Evening, told: [Dish], theme: Theme, part: Part) -> Bool {
-  told.any(dish => evening.sink[dish].theme == theme and evening.sink[dish].part == part)
-}
-
-fn is_plot_finished(evening: Evening, told: [Dish], dish: Dish) -> Bool {
-  Part.all.all(part => has_part(evening, told, evening.sink[dish].theme, part))
+fn is_unsolved(evening: Evening, washed: [Dish], dish: Dish) -> Bool {
+  told.secret(evening, washed, evening.sink[dish].theme) is none
 }
 
 // The last dish that finished a plot, whose afterword ends the story.
-pub fn last_to_finish_a_plot(evening: Evening, told: [Dish]) -> Dish? {
-  told.last_where(dish => is_plot_finished(evening, told, dish))
+pub fn last_to_finish_a_plot(evening: Evening, washed: [Dish]) -> Dish? {
+  washed.last_where(dish => told.has_whole_plot(evening, washed, evening.sink[dish].theme))
 }

@@ -20,11 +20,12 @@ test "wherever the reader stops, the ending has the unsolved dishes and nothing 
 ) {
   party = Evening(number)
   for count in 1..dish_count {
-    told = shuffled(seed).first_items(count).map(dish => dish)
-    unsolved = told.filter(dish => not told.has(dish_of(party, party.sink[dish].theme, :secret)))
+    washed = shuffled(seed).first_items(count).map(dish => dish)
+    unsolved =
+      washed.filter(dish => not washed.has(dish_of(party, party.sink[dish].theme, :secret)))
     names = unsolved.map(dish => "the {party.beat(dish).dish}").join(", ")
-    plots_begun = Set.of(told.map(dish => party.sink[dish].theme)).size
-    expect summary(party, told).replace(" and the ", ", the ")
+    plots_begun = Set.of(washed.map(dish => party.sink[dish].theme)).size
+    expect summary(party, washed).replace(" and the ", ", the ")
       == "You leave {if count == 11 { "the last dish" } else { "the rest" }} to soak. "
         + if count == 3 * plots_begun {
           "You have no questions, and would like to keep it that way."

@@ -1,6 +1,5 @@
 // The things that run through an evening, and so earn an "again" or a "still": each guest's habit,
-// and the weather and the neighbors. `told` is always the ticks of the scenes that have been told,
-// in the order of telling.
+// and the weather and the neighbors. `ticks_told` is what `told.ticks` gives.
 import random
 import ./clock { Tick, tick_count }
 
@@ -20,13 +19,13 @@ pub const gestures: List<Text> = [
 
 pub type Repetition = unremarked | again | not_for_the_last_time
 
-pub fn Habit.repetition(self, told: [Tick], now: Tick) -> Repetition {
+pub fn Habit.repetition(self, ticks_told: [Tick], now: Tick) -> Repetition {
   // It's "again" exactly when the reader has seen it done at an earlier time.
-  claim (result == :again) == any tick in @ticks { tick < now and told.has(tick) }
+  claim (result == :again) == any tick in @ticks { tick < now and ticks_told.has(tick) }
   claim (result == :not_for_the_last_time)
-    == (result != :again and any tick in @ticks { tick > now and told.has(tick) })
+    == (result != :again and any tick in @ticks { tick > now and ticks_told.has(tick) })
 
-  seen = told.filter(tick => @ticks.has(tick))
+  seen = ticks_told.filter(tick => @ticks.has(tick))
   if seen.any(tick => tick < now) {
     :again
   } else if seen.any(tick => tick > now) {
@@ -80,53 +79,53 @@ pub type Continuity =
 
 // Returns how to put the backdrop's state at `now`, or none if it's off and the reader has no
 // reason to wonder about it.
-pub fn Backdrop.continuity(self, told: [Tick], now: Tick) -> Continuity? {
+pub fn Backdrop.continuity(self, ticks_told: [Tick], now: Tick) -> Continuity? {
   // It's said to be going on exactly when it is.
   claim @is_on[now]
     == (result is some(:first | :still | :plain | :again | :already | :not_for_the_last_time))
 
   // "Still" and "already" join this scene to one that was told, with no lull in between.
-  claim (result is some(:still | :plain)) == any then in told {
+  claim (result is some(:still | :plain)) == any then in ticks_told {
     then < now and @noticed.has(then) and every t in then..=now { @is_on[t] }
   }
 
   claim if result == :already {
-    any then in told {
+    any then in ticks_told {
       then > now and @noticed.has(then) and every t in now..=then { @is_on[t] }
     }
   }
 
   // "Still" never seems to contradict what the reader heard last, and is left out only if it would.
-  claim if result == :still { not @was_last_heard_off(told, now) }
-  claim if result == :plain { @was_last_heard_off(told, now) }
+  claim if result == :still { not @was_last_heard_off(ticks_told, now) }
+  claim if result == :plain { @was_last_heard_off(ticks_told, now) }
 
   // "Again" needs a lull since a scene that was told, and "not for the last time" one to come.
   claim if result == :again {
-    any then in told {
+    any then in ticks_told {
       then < now and @is_seen_on(then) and any t in then..=now { not @is_on[t] }
     }
   }
 
   claim if result == :not_for_the_last_time {
-    any then in told {
+    any then in ticks_told {
       then > now and @is_seen_on(then) and any t in now..=then { not @is_on[t] }
     }
   }
 
   // When it's off, that's remarked on just if the reader has seen it on.
-  claim (result == :over) == @is_said_over(told, now)
-  claim (result == :not_yet) == @is_said_not_yet(told, now)
+  claim (result == :over) == @is_said_over(ticks_told, now)
+  claim (result == :not_yet) == @is_said_not_yet(ticks_told, now)
 
   // It's only news once.
   claim if result == :first {
-    every then in told { then == now or not @is_seen_on(then) }
+    every then in ticks_told { then == now or not @is_seen_on(then) }
   }
 
-  if not @is_on[now] { return @lull(told, now) }
-  before = told.filter(then => then < now and @shows_on(then))
-  after = told.filter(then => then > now and @shows_on(then))
+  if not @is_on[now] { return @lull(ticks_told, now) }
+  before = ticks_told.filter(then => then < now and @shows_on(then))
+  after = ticks_told.filter(then => then > now and @shows_on(then))
   if before.any(then => not @is_on[then..now].has(false)) {
-    follows_lull = @last_mention(told) is some(then) and then < now and not @is_on[then]
+    follows_lull = @last_mention(ticks_told) is some(then) and then < now and not @is_on[then]
     return if follows_lull { :plain } else { :still }
   }
 
@@ -137,17 +136,17 @@ pub fn Backdrop.continuity(self, told: [Tick], now: Tick) -> Continuity? {
 }
 
 // How to put it that the backdrop is off at `now`, if the reader has reason to wonder.
-fn Backdrop.lull(self, told: [Tick], now: Tick) -> Continuity? {
-  if told.any(then => then < now and @shows_on(then)) { return :over }
+fn Backdrop.lull(self, ticks_told: [Tick], now: Tick) -> Continuity? {
+  if ticks_told.any(then => then < now and @shows_on(then)) { return :over }
   has_begun = @is_on[..now].has(true)
-  if not has_begun and told.any(then => then > now and @shows_on(then)) { return :not_yet }
+  if not has_begun and ticks_told.any(then => then > now and @shows_on(then)) { return :not_yet }
   none
 }
 
 // The time of the last scene to say anything of the backdrop. A lull may have gone unmentioned.
-fn Backdrop.last_mention(self, told: [Tick]) -> Tick? {
-  for turn, then in reverse told {
-    if @noticed.has(then) and (@is_on[then] or @lull(told[..turn], then) is not none) {
+fn Backdrop.last_mention(self, ticks_told: [Tick]) -> Tick? {
+  for turn, then in reverse ticks_told {
+    if @noticed.has(then) and (@is_on[then] or @lull(ticks_told[..turn], then) is not none) {
       return then
     }
   }
@@ -160,26 +159,28 @@ spec fn Backdrop.is_seen_on(self, tick: Tick) -> Bool {
   @is_on[tick] and any noticed in @noticed { noticed == tick }
 }
 
-spec fn Backdrop.is_said_over(self, told: [Tick], now: Tick) -> Bool {
-  not @is_on[now] and any then in told { then < now and @is_seen_on(then) }
+spec fn Backdrop.is_said_over(self, ticks_told: [Tick], now: Tick) -> Bool {
+  not @is_on[now] and any then in ticks_told { then < now and @is_seen_on(then) }
 }
 
-spec fn Backdrop.is_said_not_yet(self, told: [Tick], now: Tick) -> Bool {
-  (every t in 0..=now { not @is_on[t] }) and any then in told { then > now and @is_seen_on(then) }
+spec fn Backdrop.is_said_not_yet(self, ticks_told: [Tick], now: Tick) -> Bool {
+  (every t in 0..=now { not @is_on[t] })
+    and any then in ticks_told { then > now and @is_seen_on(then) }
 }
 
 // Whether the scene that was told at this turn said that it had ended or not yet begun.
-spec fn Backdrop.was_said_off(self, told: [Tick], turn: Int) -> Bool {
-  0 <= turn < told.size
-    and @noticed.has(told[turn])
-    and (@is_said_over(told[..turn], told[turn]) or @is_said_not_yet(told[..turn], told[turn]))
+spec fn Backdrop.was_said_off(self, ticks_told: [Tick], turn: Int) -> Bool {
+  0 <= turn < ticks_told.size
+    and @noticed.has(ticks_told[turn])
+    and (@is_said_over(ticks_told[..turn], ticks_told[turn])
+      or @is_said_not_yet(ticks_told[..turn], ticks_told[turn]))
 }
 
 // Whether a scene that happened before `now` said that, and nothing has been said of it since.
-spec fn Backdrop.was_last_heard_off(self, told: [Tick], now: Tick) -> Bool {
-  any turn, then in told {
-    then < now and @was_said_off(told, turn) and every since in turn + 1..told.size {
-      not @is_seen_on(told[since]) and not @was_said_off(told, since)
+spec fn Backdrop.was_last_heard_off(self, ticks_told: [Tick], now: Tick) -> Bool {
+  any turn, then in ticks_told {
+    then < now and @was_said_off(ticks_told, turn) and every since in turn + 1..ticks_told.size {
+      not @is_seen_on(ticks_told[since]) and not @was_said_off(ticks_told, since)
     }
   }
 }

@@ -1,13 +1,13 @@
 // What's said at `now` about a rain that falls from tick 2 to tick 5, and from tick 9 to the end.
 // Every scene but the one at tick 3 looks out of the window.
-fn rain_at(now: Tick, told: List<Tick>) -> Text? {
+fn rain_at(now: Tick, ticks_told: List<Tick>) -> Text? {
   var rain = Backdrop { kind: :rain, is_on: [false; tick_count], noticed: [] }
   for tick in 0..tick_count {
     rain.is_on[tick] = 2 <= tick <= 5 or tick >= 9
     if tick != 3 { rain.noticed.push(tick) }
   }
 
-  rain.continuity(told, now).map(continuity => rain.kind.sentence(continuity))
+  rain.continuity(ticks_told, now).map(continuity => rain.kind.sentence(continuity))
 }
 
 test rain_at {
@@ -39,8 +39,8 @@ test rain_at {
   12, [4, 7]       => "The rain was coming down again."
 }
 
-fn habit_at(now: Tick, told: List<Tick>) -> Text {
-  Habit { gesture: "sighed", ticks: [4, 10] }.repetition(told, now).suffix()
+fn habit_at(now: Tick, ticks_told: List<Tick>) -> Text {
+  Habit { gesture: "sighed", ticks: [4, 10] }.repetition(ticks_told, now).suffix()
 }
 
 test habit_at {

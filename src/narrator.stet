@@ -8,6 +8,7 @@ import ./plot { Part }
 import ./script { Piece, Pronoun, Script, Wording }
 import ./suspense
 import ./themes { Theme }
+import ./told
 
 // The paragraphs that one dish adds to the story.
 pub data Passage { at_sink: Text, scene: Text, remarks: List<Text> }
@@ -124,8 +125,7 @@ pub fn Narrator.wash(edit self, dish: Dish) -> Passage? {
   claim before suspense.surprise(count) { count == mysteries_solved(so_far) }
 
   if @washed.has(dish) { return none }
-  told = @washed.map(other => @evening.sink[other])
-  passage = tell(edit @company, @evening, told, dish)
+  passage = tell(edit @company, @evening, @washed, dish)
   @washed.push(dish)
   @passages.push(passage)
   passage
@@ -171,31 +171,33 @@ pub fn Narrator.epilogue(edit self) -> List<Text> {
   summary = ending.summary(@evening, @washed)
   dish = ending.last_to_finish_a_plot(@evening, @washed) else return [summary]
   scene = @evening.sink[dish]
-  view = Viewpoint { evening: @evening, scene, told: [], wording: Wording { knows_secret: true } }
+  wording = Wording { knows_secret: true }
+  view = Viewpoint { evening: @evening, scene, ticks_told: [], wording }
   [summary, write(edit @company, view, @evening.strand(scene.theme).plot.afterword)]
 }
 
 // Where the story stands as a paragraph is written.
-type Viewpoint { evening: read Evening, scene: Scene, told: List<Tick>, wording: Wording }
+type Viewpoint { evening: read Evening, scene: Scene, ticks_told: List<Tick>, wording: Wording }
 
-fn tell(edit company: Company, evening: Evening, told: [Scene], dish: Dish) -> Passage {
+fn tell(edit company: Company, evening: Evening, washed: [Dish], dish: Dish) -> Passage {
   scene = evening.sink[dish]
   beat = evening.beat(dish)
-  ticks = told.map(other => other.tick)
+  ticks_told = told.ticks(evening, washed)
   wording = Wording {
-    steps_back: clock.step(ticks.last(), scene.tick) is :earlier(_),
-    knows_secret: parts_told(told, scene.theme).has(:secret),
+    steps_back: clock.step(ticks_told.last(), scene.tick) is :earlier(_),
+    knows_secret: told.secret(evening, washed, scene.theme) is not none,
   }
 
-  view = Viewpoint { evening, scene, told: ticks, wording }
+  view = Viewpoint { evening, scene, ticks_told, wording }
+  lead_in = clock.lead_in(ticks_told.last(), scene.tick)
   var passage = Passage {
     at_sink: write(edit company, view, beat.at_sink),
     // allow(slow-guard): a script is one paragraph, and is checked once for each dish
-    scene: write(edit company, view, "{clock.lead_in(ticks.last(), scene.tick)} {beat.action}"),
+    scene: write(edit company, view, "{lead_in} {beat.action}"),
     remarks: [],
   }
 
-  for remark in remarks_on(evening, told, scene) {
+  for remark in remarks_on(evening, washed, scene) {
     invariant remembers_mentions(old company, company)
 
     passage.remarks.push(write(edit company, view, remark))
@@ -204,34 +206,33 @@ fn tell(edit company: Company, evening: Evening, told: [Scene], dish: Dish) -> P
   passage
 }
 
-fn parts_told(told: [Scene], theme: Theme) -> List<Part> {
-  told.filter(scene => scene.theme == theme).map(scene => scene.part)
+// Whether this scene solves a mystery, if it's told after those dishes.
+fn is_explanation(evening: Evening, washed: [Dish], scene: Scene) -> Bool {
+  claim result == solves_mystery(scene, washed.map(dish => evening.sink[dish]))
+
+  scene.part == :secret and not told.parts(evening, washed, scene.theme).is_empty()
 }
 
-// Whether this scene solves a mystery, if it's told after those.
-fn is_explanation(scene: Scene, told: [Scene]) -> Bool {
-  claim result == solves_mystery(scene, told)
-
-  scene.part == :secret and not parts_told(told, scene.theme).is_empty()
-}
-
-fn count_explanations(told: [Scene]) -> Int {
-  claim result == mysteries_solved(told)
+fn count_explanations(evening: Evening, washed: [Dish]) -> Int {
+  claim result == mysteries_solved(washed.map(dish => evening.sink[dish]))
 
   var count = 0
-  for index, scene in told {
-    if is_explanation(scene, told[..index]) { count += 1 }
+  for index, dish in washed {
+    if is_explanation(evening, washed[..index], evening.sink[dish]) { count += 1 }
   }
 
   count
 }
 
 // Returns a script for each paragraph. A theory is an afterthought, so it has one of its own.
-fn remarks_on(evening: Evening, told: [Scene], scene: Scene) -> List<Script> {
+fn remarks_on(evening: Evening, washed: [Dish], scene: Scene) -> List<Script> {
   strand = evening.strand(scene.theme)
   var paragraphs: List<Text> = [""]
-  if is_explanation(scene, told) { paragraphs[0] = suspense.surprise(count_explanations(told)) }
-  for remark in suspense.remarks(scene.part, parts_told(told, scene.theme)) {
+  if is_explanation(evening, washed, scene) {
+    paragraphs[0] = suspense.surprise(count_explanations(evening, washed))
+  }
+
+  for remark in suspense.remarks(scene.part, told.parts(evening, washed, scene.theme)) {
     if remark == :theory { paragraphs.push("") }
     paragraphs[paragraphs.size - 1].add(" {remark.script(strand.plot)}")
   }
@@ -276,7 +277,7 @@ fn fill(edit company: Company, view: Viewpoint, piece: Piece) -> Text {
     :habit => {
       habit = view.evening.habits[theme.a]
       habit.gesture.replace("<A.his>", company.pronouns(theme.a).possessive)
-        + habit.repetition(view.told, view.scene.tick).suffix()
+        + habit.repetition(view.ticks_told, view.scene.tick).suffix()
     }
     :backdrop => backdrop_sentence(view)
     :detail => view.evening.strand(theme).detail
@@ -300,6 +301,6 @@ fn backdrop_sentence(view: Viewpoint) -> Text {
   now = view.scene.tick
   backdrop = view.evening.backdrops.first_where(each => each.noticed.has(now))
     else panic("a scene with a <backdrop> is dealt one")
-  continuity = backdrop.continuity(view.told, now) else return ""
+  continuity = backdrop.continuity(view.ticks_told, now) else return ""
   backdrop.kind.sentence(continuity)
 }

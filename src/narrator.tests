@@ -8,12 +8,8 @@ const names: List<Text> = [
 ]
 
 fn passages(evening: Evening, order: [Dish]) -> List<Passage> {
-  var narrator = Narrator(evening), told = List<Passage>()
-  for dish in order {
-    told.push(narrator.wash(dish) else panic("the dishes are all different"))
-  }
-
-  told
+  var narrator = Narrator(evening)
+  order.map(dish => narrator.wash(dish) else panic("the dishes are all different"))
 }
 
 fn Passage.whole(self) -> Text { "{@at_sink} {@scene} {@remarks.join(" ")}" }

@@ -2,6 +2,7 @@
 import ./evening { Dish, Evening, Scene }
 import ./guests { Seat }
 import ./narrator { Narrator }
+import ./told
 
 pub type Standing = secret | explained(by: Dish) | unexplained(question: Text)
 pub data Entry { dish: Dish, standing: Standing }
@@ -41,11 +42,9 @@ spec fn is_secret_of(secret: Scene, clue: Scene) -> Bool {
 }
 
 fn standing_of(teller: Narrator, dish: Dish) -> Standing {
-  sink = teller.evening.sink
-  if sink[dish].part == :secret { return :secret }
-  secret = teller.washed.first_where(
-    other => sink[other].theme == sink[dish].theme and sink[other].part == :secret
-  )
+  scene = teller.evening.sink[dish]
+  if scene.part == :secret { return :secret }
+  secret = told.secret(teller.evening, teller.washed, scene.theme)
   if secret is some(other) { return :explained(other) }
 
   // This clue came before its secret, so the first remark on it was the question. A wrong guess has

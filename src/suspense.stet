@@ -1,5 +1,5 @@
-// Decides whether a scene is a mystery or an explanation. `told` is always the parts of the same
-// plot that the reader has been told, in the order of telling.
+// Decides whether a scene is a mystery or an explanation. `parts_told` is what `told.parts` gives
+// for the scene's own plot.
 import ./plot { Part, Plot }
 import ./script { Script }
 
@@ -15,35 +15,38 @@ pub type Remark =
 spec fn tells_secret(remark: Remark) -> Bool { remark is not (:question(_) | :theory) }
 
 // Returns what the narrator makes of `part`, which has just been told.
-pub fn remarks(part: Part, told: [Part]) -> List<Remark> {
-  require not told.has(part)
+pub fn remarks(part: Part, parts_told: [Part]) -> List<Remark> {
+  require not parts_told.has(part)
   claim result.size > 0
 
   // The narrator never gives the secret away, and never wonders about it once it's out.
   claim every remark in result {
-    tells_secret(remark) == (part == :secret or told.has(:secret))
+    tells_secret(remark) == (part == :secret or parts_told.has(:secret))
   }
 
   // A clue is a mystery exactly when it comes before the secret, which then answers just those.
-  claim if part != :secret { result.has(:question(part)) == not told.has(:secret) }
+  claim if part != :secret { result.has(:question(part)) == not parts_told.has(:secret) }
   claim every clue: Part {
-    result.has(:answer(clue)) == (part == :secret and told.has(clue))
+    result.has(:answer(clue)) == (part == :secret and parts_told.has(clue))
   }
 
   // A wrong guess takes both clues, and is taken back exactly when both came before the secret.
   claim result.has(:theory)
-    == (part != :secret and not told.has(:secret) and has_both_clues(told + [part]))
-  claim result.has(:retraction) == (part == :secret and has_both_clues(told))
+    == (part != :secret and not parts_told.has(:secret) and has_both_clues(parts_told + [part]))
+  claim result.has(:retraction) == (part == :secret and has_both_clues(parts_told))
 
   if part == :secret {
-    answers = told.map(clue => Remark.answer(clue))
-    if told.is_empty() { return [:omen] }
-    if told.has(:first_clue) and told.has(:second_clue) { return [Remark.retraction] + answers }
+    answers = parts_told.map(clue => Remark.answer(clue))
+    if parts_told.is_empty() { return [:omen] }
+    if parts_told.has(:first_clue) and parts_told.has(:second_clue) {
+      return [Remark.retraction] + answers
+    }
+
     return answers
   }
 
-  if told.has(:secret) { return [:recognition(part)] }
-  if told.is_empty() { [:question(part)] } else { [:question(part), :theory] }
+  if parts_told.has(:secret) { return [:recognition(part)] }
+  if parts_told.is_empty() { [:question(part)] } else { [:question(part), :theory] }
 }
 
 spec fn has_both_clues(parts: [Part]) -> Bool { parts.has(:first_clue) and parts.has(:second_clue) }
