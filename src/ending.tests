@@ -1,4 +1,4 @@
-import ./model { dish_of, shuffled }
+import ./fixtures { dish_of, shuffled }
 import ./plot { Part }
 
 test "going to bed early names the mysteries that are left, and no others" (number: Int) {

@@ -1,39 +1,15 @@
 // A slow, plain narrator, which the tests hold the real one to, word for word. It works from the
-// evening's facts and the rules in NOTES.md. Keep it from calling the code that it checks, or one
-// slip would change both. The exception is `clock.lead_in`, which is tested for every step.
-import random
+// evening's facts and the rules in README.md and NOTES.md. Keep it from calling the code that it
+// checks, or one slip would change both. The exception is `clock.lead_in`, which is tested for
+// every step.
 import ./clock { Tick }
-import ./evening { Dish, Evening, Scene, dish_count }
+import ./evening { Dish, Evening, Scene }
+import ./fixtures { Person, dish_of, people_at }
 import ./follow { Direction }
-import ./guests { Company, Seat, guest_count }
+import ./guests { Seat }
 import ./motifs { Backdrop }
 import ./plot { Part }
 import ./themes { Theme }
-
-// How many dishes a reader washes before going to bed.
-pub type Stamina = Int where 0 <= it <= dish_count
-
-pub fn shuffled(seed: Int) -> List<Dish> {
-  var order: List<Dish> = List.filled_by(dish_count, dish => dish), rng = random.new(seed)
-  rng.shuffle(edit order)
-  order
-}
-
-pub fn dish_of(evening: Evening, theme: Theme, part: Part) -> Dish {
-  evening.sink.find_where(scene => scene.theme == theme and scene.part == part)
-    else panic("every part is in the sink")
-}
-
-pub data Person { name: Text, introduction: Text, is_woman: Bool }
-
-// A guest's fields are private, so this asks a company of its own about them.
-pub fn people_at(evening: Evening) -> List<Person> {
-  var company = Company(evening.guests)
-  List.filled_by(guest_count, seat => {
-    introduction = company.mention(seat)
-    Person { introduction, name: company.mention(seat), is_woman: company.pronouns(seat) == :she }
-  })
-}
 
 pub const surprises: List<Text> = [
   "You stop scrubbing. Oh, you think. Oh.",

@@ -1,5 +1,6 @@
 // These tests read the finished prose, as a reader would, and hold it against the evening.
-import ./model { Model, Stamina, dish_of, shuffled, surprises }
+import ./fixtures { Stamina, dish_of, each_plot, shuffled }
+import ./model { Model, surprises }
 import ./motifs
 
 const names: List<Text> = [
@@ -77,10 +78,7 @@ test "the story is the plain model's, word for word" (number: Int, seed: Int, st
 
 // Each plot comes first, when no guest has been met, and last, when they all have.
 test "every plot is told as the model tells it, in every order of its dishes" {
-  theme = each(Theme.all)
-  plot = theme.plots()[each(0..theme.plots().size)]
-  var number = 0
-  while Evening(number).strand(theme).plot != plot { number += 1 }
+  (theme, number) = each_plot()
   evening = Evening(number)
   rest = shuffled(number).filter(dish => evening.sink[dish].theme != theme)
   for first in Part.all {

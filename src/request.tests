@@ -1,5 +1,5 @@
 import ./evening { Evening }
-import ./model { Stamina, shuffled }
+import ./fixtures { Stamina, shuffled }
 import ./plot { Part }
 import ./themes { Theme }
 

@@ -1,9 +1,9 @@
 // These tests read what a session prints, and hold it to the plain model.
 import ./ending
+import ./fixtures { Stamina, dish_of, each_plot, names_at, shuffled }
 import ./guests { Seat }
-import ./model { Model, Stamina, dish_of, people_at, shuffled }
+import ./model { Model }
 import ./plot { Part }
-import ./themes { Theme }
 
 type Move = by_number(Dish) | by_name(Dish) | any | follow(Direction, Seat?) | look | nonsense
 
@@ -27,7 +27,7 @@ fn expected_menu(party: Evening, washed: [Dish]) -> Text {
   dirty.map(dish => "{dish + 1} {party.beat(dish).dish}").join(" ")
 }
 
-fn name_at(party: Evening, seat: Seat?) -> Text? { people_at(party)[try seat].name }
+fn name_at(party: Evening, seat: Seat?) -> Text? { names_at(party)[try seat] }
 
 test "a session tells each dish that's picked, once, and shows the rest" (
   number: u16,
@@ -165,7 +165,7 @@ test "'who' says what the plain model does" (number: u16, seed: Int, stamina: St
   }
 
   if session.is_over { return }
-  for name in people_at(Evening(number)).map(person => person.name) + ["Bob"] {
+  for name in names_at(Evening(number)) + ["Bob"] {
     expect asides(session.respond("who is {name}?")) == plain.who(name)
   }
 }
@@ -183,7 +183,7 @@ test "following a guest is just like typing the number of the model's dish" (
   }
 
   if session.is_over { return }
-  for name in people_at(party).map(person => person.name) + ["Bob"] {
+  for name in names_at(party) + ["Bob"] {
     for direction in Direction.all {
       var following = copy session, typing = copy session
       reply = following.respond("{direction.name} {name.upper_ascii()}")
@@ -227,10 +227,7 @@ test "'rack' says what the plain model does" (number: u16, seed: Int) {
 }
 
 test "every plot is listed in the rack as the model lists it, unexplained and explained" {
-  theme = each(Theme.all)
-  plot = theme.plots()[each(0..theme.plots().size)]
-  var number = 0
-  while Evening(number).strand(theme).plot != plot { number += 1 }
+  (theme, number) = each_plot()
   party = Evening(number)
   var session = Session(number), plain = Model(party)
   for part in [Part.second_clue, :first_clue, :secret] {
@@ -242,7 +239,7 @@ test "every plot is listed in the rack as the model lists it, unexplained and ex
 }
 
 test "asking changes neither the story nor what 'any' picks" (number: u16) {
-  names = people_at(Evening(number)).map(person => person.name)
+  names = names_at(Evening(number))
   questions = names.map(name => "who {name}") + ["rack", "who", "later Bob", "earlier Bob"]
   var curious = Session(number), quiet = Session(number)
   while not quiet.is_over {
@@ -257,7 +254,7 @@ test "no reply gives away a dish, a guest or a remark that I haven't read" (
   seed: Int,
 ) {
   party = Evening(number)
-  names = people_at(party).map(person => person.name)
+  names = names_at(party)
   order = shuffled(seed)
   var session = Session(number), printed = ""
   for turn, dish in order {
@@ -314,7 +311,7 @@ test "looking is true of the scene that's then told, and names nobody ahead of t
   seed: Int,
 ) {
   party = Evening(number)
-  names = people_at(party).map(person => person.name)
+  names = names_at(party)
   var session = Session(number), printed = ""
   for dish in shuffled(seed) {
     [reply] = asides(session.respond("look {dish + 1}")) else panic("a number is one dish")
