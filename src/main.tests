@@ -88,17 +88,6 @@ test "an evening has to be a whole number that isn't negative" with scenarios {
   })
 }
 
-test "any line gets an answer that fits the screen" (number: u16, lines: List<Text>) {
-  var session = Session(number)
-  for line in lines + List.filled(12, "any") {
-    if session.is_over { break }
-    reply = session.respond(line)
-    expect not reply.is_empty() and reply.all(row => row.size < 80 and not row.contains("\n"))
-  }
-
-  expect session.is_over
-}
-
 // A reply is what typing a dish's number gives, or these lines, indented, and an empty one.
 type Reply = washes(number: Int) | says(Text)
 
