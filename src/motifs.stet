@@ -67,25 +67,41 @@ pub fn spells(edit rng: random.Rng) -> [Bool; tick_count] {
   is_on
 }
 
+// How a backdrop's state in one scene relates to what the reader has heard of it. The first case
+// that's true applies.
 pub type Continuity =
-  | first
-  | still
-  | plain  // "still" would be true, but would seem to contradict what the reader heard last
-  | again
-  | already
-  | not_for_the_last_time
-  | over
-  | not_yet
+  | first                  // it's on, and the reader hasn't heard of it
+  | after_word_of_lull     // as `still`, but the last that the reader heard was of an earlier lull
+  | still                  // it has been on ever since a scene that showed it
+  | again                  // it's on, after a lull since such a scene
+  | already                // it stays on until such a scene
+  | not_for_the_last_time  // it's on, with a lull to come before such a scene
+  | over                   // it's off, after such a scene
+  | not_yet                // it has never been on, and such a scene lies ahead
+
+pub fn Kind.sentence(self, continuity: Continuity) -> Text {
+  match continuity {
+    :first => @first
+    :still => "{@subject} was still {@doing}."
+    :after_word_of_lull => "{@subject} was {@doing}."
+    :again => "{@subject} was {@doing} again."
+    :already => "{@subject} was already {@doing}."
+    :not_for_the_last_time => "{@subject} was {@doing}, not for the last time."
+    :over => "{@subject} had {@ended}."
+    :not_yet => "{@subject} had not yet {@begun}."
+  }
+}
 
 // Returns how to put the backdrop's state at `now`, or none if it's off and the reader has no
 // reason to wonder about it.
 pub fn Backdrop.continuity(self, ticks_told: [Tick], now: Tick) -> Continuity? {
   // It's said to be going on exactly when it is.
   claim @is_on[now]
-    == (result is some(:first | :still | :plain | :again | :already | :not_for_the_last_time))
+    == (result
+      is some(:first | :still | :after_word_of_lull | :again | :already | :not_for_the_last_time))
 
   // "Still" and "already" join this scene to one that was told, with no lull in between.
-  claim (result is some(:still | :plain)) == any then in ticks_told {
+  claim (result is some(:still | :after_word_of_lull)) == any then in ticks_told {
     then < now and @noticed.has(then) and every t in then..=now { @is_on[t] }
   }
 
@@ -97,7 +113,7 @@ pub fn Backdrop.continuity(self, ticks_told: [Tick], now: Tick) -> Continuity? {
 
   // "Still" never seems to contradict what the reader heard last, and is left out only if it would.
   claim if result == :still { not @was_last_heard_off(ticks_told, now) }
-  claim if result == :plain { @was_last_heard_off(ticks_told, now) }
+  claim if result == :after_word_of_lull { @was_last_heard_off(ticks_told, now) }
 
   // "Again" needs a lull since a scene that was told, and "not for the last time" one to come.
   claim if result == :again {
@@ -121,12 +137,12 @@ pub fn Backdrop.continuity(self, ticks_told: [Tick], now: Tick) -> Continuity? {
     every then in ticks_told { then == now or not @is_seen_on(then) }
   }
 
-  if not @is_on[now] { return @lull(ticks_told, now) }
+  if not @is_on[now] { return @continuity_when_off(ticks_told, now) }
   before = ticks_told.filter(then => then < now and @shows_on(then))
   after = ticks_told.filter(then => then > now and @shows_on(then))
   if before.any(then => not @is_on[then..now].has(false)) {
-    follows_lull = @last_mention(ticks_told) is some(then) and then < now and not @is_on[then]
-    return if follows_lull { :plain } else { :still }
+    heard_of_lull = @last_mention(ticks_told) is some(then) and then < now and not @is_on[then]
+    return if heard_of_lull { :after_word_of_lull } else { :still }
   }
 
   if not before.is_empty() { return :again }
@@ -135,8 +151,11 @@ pub fn Backdrop.continuity(self, ticks_told: [Tick], now: Tick) -> Continuity? {
   :first
 }
 
+// Whether the scene at this tick shows the backdrop going on.
+fn Backdrop.shows_on(self, tick: Tick) -> Bool { @noticed.has(tick) and @is_on[tick] }
+
 // How to put it that the backdrop is off at `now`, if the reader has reason to wonder.
-fn Backdrop.lull(self, ticks_told: [Tick], now: Tick) -> Continuity? {
+fn Backdrop.continuity_when_off(self, ticks_told: [Tick], now: Tick) -> Continuity? {
   if ticks_told.any(then => then < now and @shows_on(then)) { return :over }
   has_begun = @is_on[..now].has(true)
   if not has_begun and ticks_told.any(then => then > now and @shows_on(then)) { return :not_yet }
@@ -146,9 +165,8 @@ fn Backdrop.lull(self, ticks_told: [Tick], now: Tick) -> Continuity? {
 // The time of the last scene to say anything of the backdrop. A lull may have gone unmentioned.
 fn Backdrop.last_mention(self, ticks_told: [Tick]) -> Tick? {
   for turn, then in reverse ticks_told {
-    if @noticed.has(then) and (@is_on[then] or @lull(ticks_told[..turn], then) is not none) {
-      return then
-    }
+    if not @noticed.has(then) { continue }
+    if @is_on[then] or @continuity_when_off(ticks_told[..turn], then) is not none { return then }
   }
 
   none
@@ -182,20 +200,5 @@ spec fn Backdrop.was_last_heard_off(self, ticks_told: [Tick], now: Tick) -> Bool
     then < now and @was_said_off(ticks_told, turn) and every since in turn + 1..ticks_told.size {
       not @is_seen_on(ticks_told[since]) and not @was_said_off(ticks_told, since)
     }
-  }
-}
-
-fn Backdrop.shows_on(self, tick: Tick) -> Bool { @noticed.has(tick) and @is_on[tick] }
-
-pub fn Kind.sentence(self, continuity: Continuity) -> Text {
-  match continuity {
-    :first => @first
-    :still => "{@subject} was still {@doing}."
-    :plain => "{@subject} was {@doing}."
-    :again => "{@subject} was {@doing} again."
-    :already => "{@subject} was already {@doing}."
-    :not_for_the_last_time => "{@subject} was {@doing}, not for the last time."
-    :over => "{@subject} had {@ended}."
-    :not_yet => "{@subject} had not yet {@begun}."
   }
 }
