@@ -121,44 +121,106 @@ test "a scene is 'earlier', with a 'had', just when it came before the last" (
   }
 }
 
+// The words about time that the prose puts to a habit or a backdrop. This isn't the narrator's own
+// type, and the phrases below are written out again, so that a slip there can't change the tests.
+type TimeWords = news | bare | still | again | already | not_for_the_last_time | ended | not_yet
+
+// One scene's word on a habit or a backdrop, with what the reader had heard of it by then.
+data Mention {
+  now: Tick,
+  words: TimeWords,
+  showings: List<Tick>,  // the scenes that had shown it happening
+  lull: Tick?,           // the scene that had spoken of it last, if that said that it was off
+}
+
+// Each passage, with the time of its scene.
+type Story = List<(Tick, Passage)>
+
+fn story_of(evening: Evening, order: [Dish]) -> Story {
+  in_order = passages(evening, order)
+  List.filled_by(order.size, turn => (evening.sink[order[turn]].tick, in_order[turn]))
+}
+
+// Walks the story for one thing. A scene that has one of its `signs` has to have just one, and in
+// one of these phrases, of which the first that's found counts.
+fn mentions(story: Story, signs: [Text], phrases: [(Text, TimeWords)]) -> List<Mention> {
+  var found = List<Mention>(), showings = List<Tick>(), lull: Tick? = none
+  for (now, passage) in story {
+    count = signs.sum(sign => passage.scene.count(sign))
+    if count == 0 { continue }
+    expect count == 1
+    (_, words) = phrases.first_where(((phrase, _)) => passage.scene.contains(phrase))
+      else panic("no known phrase is in {passage.scene}")
+    found.push(Mention { now, words, showings, lull })
+    lull = if words is :ended | :not_yet { now } else { none }
+    if lull is none { showings.push(now) }
+  }
+
+  found
+}
+
+fn habit_mentions(story: Story) -> List<Mention> {
+  gestures().flat_map(gesture => {
+    mentions(
+      story,
+      [gesture],
+      [
+        ("{gesture} again", :again),
+        ("{gesture}, not for the last time", :not_for_the_last_time),
+        (gesture, :bare),
+      ],
+    )
+  })
+}
+
+fn backdrop_mentions(story: Story, backdrop: Backdrop) -> List<Mention> {
+  kind = backdrop.kind
+  mentions(
+    story,
+    [Text(kind.first), "{kind.subject} was ", "{kind.subject} had "],
+    [
+      (Text(kind.first), :news),
+      ("{kind.subject} was {kind.doing}.", :bare),
+      ("{kind.subject} was still {kind.doing}.", :still),
+      ("{kind.subject} was {kind.doing} again.", :again),
+      ("{kind.subject} was already {kind.doing}.", :already),
+      ("{kind.subject} was {kind.doing}, not for the last time.", :not_for_the_last_time),
+      ("{kind.subject} had {kind.ended}.", :ended),
+      ("{kind.subject} had not yet {kind.begun}.", :not_yet),
+    ],
+  )
+}
+
 test "every 'again' and 'still' in the prose is true of the timeline" (number: Int, seed: Int) {
   evening = Evening(number)
-  order = shuffled(seed)
-  var seen = List<(Tick, Text)>()
-  for index, passage in passages(evening, order) {
-    now = evening.sink[order[index]].tick
-    prose = passage.scene
-    var agains = 0, stills = prose.cut_text(" later, with ").1.map(_ => 1) else 0
-    for gesture in gestures().filter(gesture => prose.contains(gesture)) {
-      is_repeat = seen.any(((then, text)) => then < now and text.contains(gesture))
-      expect prose.contains("{gesture} again") == is_repeat
-      if is_repeat { agains += 1 }
-    }
+  story = story_of(evening, shuffled(seed))
+  var checked = habit_mentions(story)
+  for mention in checked {
+    expect (mention.words == :again) == mention.showings.any(then => then < mention.now)
+  }
 
-    for backdrop in evening.backdrops {
-      kind = backdrop.kind
-      showings = seen.filter(((then, text)) => {
-        then < now and (text.contains(kind.first) or text.contains("{kind.subject} was "))
-      })
-
-      latest = showings.map(showing => showing.0).max()
+  for backdrop in evening.backdrops {
+    for mention in backdrop_mentions(story, backdrop) {
+      now = mention.now
+      latest = mention.showings.filter(then => then < now).max()
       is_unbroken = latest is some(then) and backdrop.is_on[then..now + 1].all(is_on => is_on)
-      if prose.contains("{kind.subject} was still ") {
-        expect is_unbroken
-        stills += 1
-      }
-
-      if prose.contains("{kind.subject} was {kind.doing}.") { expect is_unbroken }
-      if prose.contains("{kind.subject} was {kind.doing} again") {
+      if mention.words is :still | :bare { expect is_unbroken }
+      if mention.words == :again {
         expect latest is not none and backdrop.is_on[now] and not is_unbroken
-        agains += 1
       }
-    }
 
+      checked.push(mention)
+    }
+  }
+
+  // There are no others, but for the "still" in a lead-in that stays in the same course.
+  for (now, passage) in story {
+    here = checked.filter(mention => mention.now == now)
+    in_lead_in = if passage.scene.contains(" later, with ") { 1 } else { 0 }
     words = passage.whole().split_in(ascii_set(" ,.")).map(word => Text(word))
-    expect words.count(word => word == "again") == agains
-    expect words.count(word => word == "still") == stills
-    seen.push((now, prose))
+    expect words.count(word => word == "again") == here.count(mention => mention.words == :again)
+    expect words.count(word => word == "still")
+      == in_lead_in + here.count(mention => mention.words == :still)
   }
 }
 
@@ -167,26 +229,14 @@ test "'still' is left out just when the last that I heard was of an earlier lull
   seed: Int,
 ) {
   evening = Evening(number)
-  order = shuffled(seed)
-  story = passages(evening, order)
-  for kind in evening.backdrops.map(backdrop => backdrop.kind) {
-    var lull: Tick? = none
-    for index, passage in story {
-      now = evening.sink[order[index]].tick
-      prose = passage.scene
-      follows_lull = lull is some(then) and then < now
-      if prose.contains("{kind.subject} was still ") { expect not follows_lull }
-      if prose.contains("{kind.subject} was {kind.doing}.") { expect follows_lull }
-
-      if prose.contains("{kind.subject} was ") { lull = none }
-      if prose.contains("{kind.subject} had ") { lull = now }
+  story = story_of(evening, shuffled(seed))
+  for backdrop in evening.backdrops {
+    for mention in backdrop_mentions(story, backdrop) {
+      follows_lull = mention.lull is some(then) and then < mention.now
+      if mention.words == :still { expect not follows_lull }
+      if mention.words == :bare { expect follows_lull }
     }
   }
-}
-
-// The times of the scenes in which the reader has seen one of these phrases.
-fn times_seen(seen: [(Tick, Text)], phrases: [Text]) -> List<Tick> {
-  seen.filter(((_, prose)) => phrases.any(phrase => prose.contains(phrase))).map(scene => scene.0)
 }
 
 test "'already', 'not yet' and the like are true, and only of what's been read" (
@@ -194,40 +244,27 @@ test "'already', 'not yet' and the like are true, and only of what's been read" 
   seed: Int,
 ) {
   evening = Evening(number)
-  order = shuffled(seed)
-  var seen = List<(Tick, Text)>()
-  for index, passage in passages(evening, order) {
-    now = evening.sink[order[index]].tick
-    prose = passage.scene
-    for gesture in gestures() {
-      if prose.contains("{gesture}, not for the last time") {
-        expect times_seen(seen, [gesture]).any(then => then > now)
+  story = story_of(evening, shuffled(seed))
+  for mention in habit_mentions(story) {
+    if mention.words == :not_for_the_last_time {
+      expect mention.showings.any(then => then > mention.now)
+    }
+  }
+
+  for backdrop in evening.backdrops {
+    is_on = backdrop.is_on
+    for mention in backdrop_mentions(story, backdrop) {
+      Mention { now, words, showings, .. } = mention
+      match words {
+        :news => expect is_on[now] and showings.is_empty()
+        :already => expect showings.any(then => then > now and not is_on[now..then + 1].has(false))
+        :not_for_the_last_time =>
+          expect is_on[now] and showings.any(then => then > now and is_on[now..then].has(false))
+        :not_yet => expect not is_on[..now + 1].has(true) and showings.any(then => then > now)
+        :ended => expect not is_on[now] and showings.any(then => then < now)
+        :bare | :still | :again => {}  // The two tests above check these.
       }
     }
-
-    for backdrop in evening.backdrops {
-      kind = backdrop.kind
-      is_on = backdrop.is_on
-      showings = times_seen(seen, [kind.first, "{kind.subject} was "])
-      if prose.contains(kind.first) { expect is_on[now] and showings.is_empty() }
-      if prose.contains("{kind.subject} was already ") {
-        expect showings.any(then => then > now and not is_on[now..then + 1].has(false))
-      }
-
-      if prose.contains("{kind.subject} was {kind.doing}, not for the last time") {
-        expect is_on[now] and showings.any(then => then > now and is_on[now..then].has(false))
-      }
-
-      if prose.contains("{kind.subject} had not yet ") {
-        expect not is_on[..now + 1].has(true) and showings.any(then => then > now)
-      }
-
-      if prose.contains("{kind.subject} had {kind.ended}") {
-        expect not is_on[now] and showings.any(then => then < now)
-      }
-    }
-
-    seen.push((now, prose))
   }
 }
 
