@@ -26,3 +26,18 @@ test "the cat on the chair isn't taken for granted" with scenarios {
     expect text.contains("You look at the cat, asleep on the chair. It seems larger")
   })
 }
+
+const readme: [u8] = embed "../../README.md"
+
+test "the example in README.md runs as it's shown" with scenarios {
+  with_tool(() => {
+    text = readme.utf8_lossy()
+    typed = "3\nlook at the sugar bowl\nice tray\nquit\n"
+    expect text.contains("printf '{typed.replace("\n", `\n`)}' | tmp/main 7\n")
+
+    output = play("7", typed)
+    excerpts = text.split_text("```text\n").map(rest => Text(rest.cut_text("```").0))
+    expect excerpts.size > 1
+    for excerpt in excerpts[1..] { expect output.contains(excerpt) }
+  })
+}
