@@ -15,7 +15,9 @@ pub fn section(paragraphs: [Text]) -> List<Text> { ["~", ""] + prose(paragraphs)
 pub fn aside(text: Str) -> List<Text> { indented(text, indent) + [""] }
 
 // An aside whose rows come from `columns` or `labeled`.
-pub fn listing(heading: Str, rows: [Text]) -> List<Text> { ["{indent}{heading}"] + rows + [""] }
+pub fn listing(heading: Str, take rows: List<Text>) -> List<Text> {
+  ["{indent}{heading}"] + rows + [""]
+}
 
 // The entries go across the page, three to a row.
 pub fn columns(entries: [Text]) -> List<Text> {
